@@ -1,0 +1,15 @@
+# Notes
+
+## Open questions
+- **What if an event in a seen group is later marked urgent?** It can't both stand alone and stay in its entry, and SPEC.md asks for both. The call is refused, and the refusal names the event and the entry, so that the caller chooses which rule gives way.
+- **Should "the others" count events, or different people and files?** It counts events, since SPEC.md speaks of members. So "Ann, Bo and 4 more" means four more edits, and not four more people.
+
+## Rules that must always hold
+1. No event is lost or told twice: each belongs to exactly one entry.
+2. An urgent event is never swallowed: it stands alone.
+3. An entry that I've seen never gains or loses members.
+4. A group tells the truth: its members share its way's traits, fall within its span, and number at least its minimum.
+5. The largest eligible group is taken first, and my order of preference settles a tie.
+6. An entry's representatives are its own members, and with the count of the others they add up to all of them.
+
+## Other rules
