@@ -6,6 +6,13 @@ pub module
 // "actor" = "Ann". Ids, and traits' names and values, are compared exactly as they're spelled.
 pub data Event { id: Text, at: Moment, traits: Map<Text, Text> = Map(), is_urgent: Bool = false }
 
+pub type Span = Duration where it >= 0s
+pub type MinSize = Int where it >= 1
+
+// One way that events may be grouped. A group's members have the same value for each trait in
+// `shared`, the newest is at most `span` after the oldest, and there are at least `min_size`.
+pub data Way { name: Text, shared: List<Text>, span: Span, min_size: MinSize = 2 }
+
 // One line of a digest.
 pub data Entry {
   members: List<Text>,  // These are the events' ids, newest first.

@@ -1,8 +1,4 @@
-fn minute(n: Int) -> Moment { Moment.epoch() + 1m * n }
-
-fn edited(id: Str, at: Int, actor: Str, file: Str) -> Event {
-  Event { id, at: minute(at), traits: Map.of_pairs([("actor", actor), ("file", file)]) }
-}
+import ./samples { edited }
 
 // Writes each entry's members, as in "c b | a".
 fn outline(entries: [Entry]) -> Text { entries.map(entry => entry.members.join(" ")).join(" | ") }
