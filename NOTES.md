@@ -13,3 +13,6 @@
 6. An entry's representatives are its own members, and with the count of the others they add up to all of them.
 
 ## Other rules
+- Times that are equal are ordered by id, byte by byte, with the greater id counting as newer.
+- A way whose minimum is 1 makes groups of one from the events that no larger group took.
+- Two ways may have the same name, such as "3 in five minutes" and "10 in a day" for the same traits.

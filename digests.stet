@@ -1,6 +1,8 @@
-// Folds a list of events into digest entries.
+// Folds a list of events into digest entries, by whichever shared traits cover the most.
 
 pub module
+
+import ./grouping { Bundle }
 
 // Something that happened. Its traits are what it may have in common with others, such as
 // "actor" = "Ann". Ids, and traits' names and values, are compared exactly as they're spelled.
@@ -13,9 +15,13 @@ pub type MinSize = Int where it >= 1
 // `shared`, the newest is at most `span` after the oldest, and there are at least `min_size`.
 pub data Way { name: Text, shared: List<Text>, span: Span, min_size: MinSize = 2 }
 
+// Why an entry's members are together: the way's name, and their values of its shared traits.
+pub data Group { way: Text, shared: Map<Text, Text> }
+
 // One line of a digest.
 pub data Entry {
   members: List<Text>,  // These are the events' ids, newest first.
+  group: Group?,        // This is none for an event that stands alone.
   earliest: Moment,
   latest: Moment,
 } where members.size >= 1
@@ -30,12 +36,12 @@ Problem is Shown {
   }
 }
 
-// Returns the digest of the events, newest entry first. The events may come in any order.
-pub fn fold(events: [Event]) -> List<Entry> fails Problem {
+// Returns the digest of the events, newest entry first. The events may come in any order, and the
+// ways come in order of preference.
+pub fn fold(events: [Event], ways: [Way]) -> List<Entry> fails Problem {
   check_ids(events)
-  var entries =
-    events.map(event => Entry { members: [event.id], earliest: event.at, latest: event.at })
-
+  timeline = oldest_first(events)
+  var entries = grouping.bundle_all(timeline, ways).map(bundle => entry_of(bundle, timeline, ways))
   entries.sort_with(is_newer)
   entries
 }
@@ -47,6 +53,34 @@ fn check_ids(events: [Event]) fails Problem {
     if ids.has(event.id) { fail :repeated_event(event.id) }
     ids.add(event.id)
   }
+}
+
+// The id settles a tie, so that the order in which the events were given makes no difference.
+fn oldest_first(events: [Event]) -> List<read Event> {
+  var timeline = List<read Event>()
+  for event in events { timeline.push(event) }
+  timeline.sort_with((a, b) => (a.at, a.id[..]) < (b.at, b.id[..]))
+  timeline
+}
+
+fn entry_of(bundle: Bundle, timeline: [read Event], ways: [Way]) -> Entry {
+  newest_first = bundle.members.reversed()
+  newest = timeline[newest_first[0]]
+  Entry {
+    members: newest_first.map(position => timeline[position].id),
+    group: bundle.way.map(way => group_of(newest, ways[way])),
+    earliest: timeline[bundle.members[0]].at,
+    latest: newest.at,
+  }
+}
+
+fn group_of(member: Event, way: Way) -> Group {
+  var shared = Map<Text, Text>()
+  for name in way.shared {
+    shared[name] = member.traits.get(name) else panic("a member has all of its way's traits")
+  }
+
+  Group { way: way.name, shared }
 }
 
 fn is_newer(a: Entry, b: Entry) -> Bool {

@@ -1,16 +1,82 @@
-import ./samples { edited }
+import ./samples { by_actor, by_file, edited, minute }
 
 // Writes each entry's members, as in "c b | a".
 fn outline(entries: [Entry]) -> Text { entries.map(entry => entry.members.join(" ")).join(" | ") }
 
-test "no events make an empty digest" { expect fold([]).is_empty() }
+test "no events make an empty digest" { expect fold([], [by_actor(10m, 2)]).is_empty() }
 
 test "entries come newest first, and the id settles a tie" {
   events = [edited("b", 5, "Ann", "x"), edited("a", 9, "Bo", "y"), edited("c", 5, "Cy", "z")]
-  expect outline(fold(events)) == "a | c | b"
+  expect outline(fold(events, [])) == "a | c | b"
 }
 
 test "two events with one id are refused" {
   events = [edited("a", 1, "Ann", "x"), edited("b", 2, "Ann", "x"), edited("a", 3, "Bo", "y")]
-  expect fold(events) fails :repeated_event("a")
+  expect fold(events, []) fails :repeated_event("a")
+}
+
+test "one person editing twelve files is one entry" {
+  events = List.filled_by(12, n => edited("e{n}", n, "Ann", "file {n}"))
+  [entry] = fold(events, [by_file(1h, 2), by_actor(1h, 2)]) else panic("expected one entry")
+  expect entry.group == Group { way: "by actor", shared: Map.of_pairs([("actor", "Ann")]) }
+  expect entry.members.size == 12 and entry.earliest == minute(0) and entry.latest == minute(11)
+}
+
+// Ann edited x and y, and Bo edited x, so either way could take "a".
+fn contested() -> List<Event> {
+  [edited("a", 1, "Ann", "x"), edited("b", 2, "Ann", "y"), edited("c", 3, "Bo", "x")]
+}
+
+test "of two groups of one size, the earlier way's is taken" {
+  expect outline(fold(contested(), [by_actor(1h, 2), by_file(1h, 2)])) == "c | b a"
+  expect outline(fold(contested(), [by_file(1h, 2), by_actor(1h, 2)])) == "c a | b"
+}
+
+test "a larger group beats a preferred one" {
+  events = contested() + [edited("d", 4, "Cy", "x")]
+  expect outline(fold(events, [by_actor(1h, 2), by_file(1h, 2)])) == "d c a | b"
+}
+
+test "a way's minimum doesn't hold back another way's smaller group" {
+  events = contested() + [edited("d", 4, "Cy", "x")]
+  expect outline(fold(events, [by_file(1h, 4), by_actor(1h, 2)])) == "d | c | b a"
+}
+
+fn edits_by_ann(minutes: [Int]) -> List<Event> { minutes.map(at => edited("{at}", at, "Ann", "x")) }
+
+test "the span limits a whole group, and not the gaps in it" {
+  expect outline(fold(edits_by_ann([0, 10, 20, 30, 40]), [by_actor(10m, 2)])) == "40 | 30 20 | 10 0"
+}
+
+test "a group is found where events are thickest, and not from the first one on" {
+  expect outline(fold(edits_by_ann([0, 9, 11, 12, 30]), [by_actor(10m, 2)])) == "30 | 12 11 9 | 0"
+}
+
+test "an urgent event stands alone, and doesn't count toward a minimum" {
+  var events = edits_by_ann([1, 2, 3])
+  events[1].is_urgent = true
+  expect outline(fold(events, [by_actor(1h, 2)])) == "3 1 | 2"
+  expect outline(fold(events, [by_actor(1h, 3)])) == "3 | 2 | 1"
+  expect fold(events, [by_actor(1h, 1)])[1].group is none
+}
+
+test "events don't share a trait by both lacking it" {
+  events = ["a", "b"].map(id => Event { id, at: minute(0) })
+  expect outline(fold(events, [by_actor(1h, 2)])) == "b | a"
+  expect outline(fold(events, [Way { name: "anything", shared: [], span: 0s }])) == "b a"
+}
+
+test "the values of several traits aren't run together" {
+  events = [edited("a", 1, "An", "nx"), edited("b", 2, "Ann", "x"), edited("c", 3, "Ann", "x")]
+  expect outline(fold(events, [Way { name: "both", shared: ["actor", "file"], span: 1h }]))
+    == "c b | a"
+}
+
+test "the first and last times that there are can be told apart" {
+  last = Moment.checked_from_micros(1 << 59) else panic("out of range")
+  first = Moment.checked_from_micros(-(1 << 59)) else panic("out of range")
+  events = [Event { id: "a", at: first }, Event { id: "b", at: last }]
+  expect outline(fold(events, [Way { name: "ever", shared: [], span: last - first }])) == "b a"
+  expect outline(fold(events, [Way { name: "ever", shared: [], span: last - first - 1us }]))
+    == "b | a"
 }

@@ -10,3 +10,7 @@ pub fn edited(id: Str, at: Int, actor: Str, file: Str) -> Event {
 pub fn by_actor(span: Span, min_size: MinSize) -> Way {
   Way { name: "by actor", shared: ["actor"], span, min_size }
 }
+
+pub fn by_file(span: Span, min_size: MinSize) -> Way {
+  Way { name: "by file", shared: ["file"], span, min_size }
+}
