@@ -1,0 +1,120 @@
+// Compares the package with a slow, plain reading of SPEC.md, which calls none of its code.
+import digests { Entry, Event, Way }
+import random
+
+// What's compared of an entry: its way's name, and its members, newest first.
+data Line { way: Text?, members: List<Text> }
+
+fn is_eligible(group: [Event], way: Way) -> Bool {
+  group.size >= way.min_size
+    and group.all(
+      a => not a.is_urgent and group.all(b => {
+        a.at - b.at <= way.span
+          and way.shared.all(
+            name => a.traits.has(name) and a.traits.get(name) == b.traits.get(name)
+          )
+      })
+    )
+}
+
+// `candidates` lists the groups to consider among the events that are left, which are oldest first.
+fn plain_digest(
+  events: [Event],
+  ways: [Way],
+  candidates: fn([Event], Way) -> List<List<Event>>,
+) -> List<Line> {
+  timeline = events.sorted_by(event => (event.at, event.id[..]))
+  var left = copy timeline, lines = List<Line>()
+  loop {
+    var eligible = List<(Int, List<Event>)>()
+    for preference, way in ways {
+      for group in candidates(left, way) {
+        if is_eligible(group, way) { eligible.push((preference, group)) }
+      }
+    }
+
+    best =
+      eligible.min_by(((way, group)) => (-group.size, way, group[0].at, group[0].id[..])) else break
+    members = best.1.reversed().map(event => event.id)
+    lines.push(Line { way: ways[best.0].name, members })
+    left.retain(event => not members.has(event.id))
+  }
+
+  for event in left { lines.push(Line { way: none, members: [event.id] }) }
+  timeline.reversed().flat_map(event => lines.filter(line => line.members[0] == event.id))
+}
+
+fn every_subset(events: [Event], _way: Way) -> List<List<Event>> {
+  var subsets: List<List<Event>> = [[]]
+  for event in events { subsets.append(subsets.map(subset => subset + [event])) }
+  subsets
+}
+
+// For inputs that have too many subsets: each event, with all the later ones that could join it.
+fn every_stretch(events: [Event], way: Way) -> List<List<Event>> {
+  of_pairs = Way { ..way, min_size: 1 }
+  List.filled_by(
+    events.size,
+    at => events[at..].filter(event => is_eligible([events[at], event], of_pairs)),
+  )
+}
+
+fn lines_of(entries: [Entry]) -> List<Line> {
+  entries.map(entry => Line { way: entry.group?.way, members: entry.members })
+}
+
+const trait_names: List<Text> = ["actor", "file", "verb"]
+
+// There are few values and few times, so that groups overlap and tie.
+fn draw_events(edit rng: random.Rng, count: Size) -> List<Event> {
+  minutes = 1 + rng.below(2 * count + 1)
+  values = 1 + rng.below(4)
+  var events = List<Event>()
+  for n in 0..count {
+    var traits = Map<Text, Text>()
+    for name in trait_names {
+      if rng.below(8) > 0 { traits[name] = "{rng.below(values)}" }
+    }
+
+    at = Moment.epoch() + 1m * rng.below(minutes)
+    events.push(Event { id: "e{n}", at, traits, is_urgent: rng.below(8) == 0 })
+  }
+
+  rng.shuffle(edit events)
+  events
+}
+
+fn draw_ways(edit rng: random.Rng) -> List<Way> {
+  var ways = List<Way>()
+  for n in 0..1 + rng.below(4) {
+    var shared = List<Text>()
+    for _ in 0..rng.below(3) { shared.push(trait_names[rng.below(trait_names.size)]) }
+    ways.push(Way { name: "way {n}", shared, span: 1m * rng.below(12), min_size: 1 + rng.below(4) })
+  }
+
+  ways
+}
+
+test "a few events fold as they do when every subset is tried" (seed: u32) {
+  var rng = random.new(seed)
+  count = rng.below(8)
+  events = draw_events(edit rng, count)
+  ways = draw_ways(edit rng)
+  expect lines_of(digests.fold(events, ways)) == plain_digest(events, ways, every_subset)
+}
+
+test "more events fold as they do when every stretch is tried" {
+  var rng = random.new(each(0..40))
+  events = draw_events(edit rng, 50)
+  ways = draw_ways(edit rng)
+  expect lines_of(digests.fold(events, ways)) == plain_digest(events, ways, every_stretch)
+}
+
+test "the order in which events are given makes no difference" (seed: u32) {
+  var rng = random.new(seed)
+  var events = draw_events(edit rng, 20)
+  ways = draw_ways(edit rng)
+  before = digests.fold(events, ways)
+  rng.shuffle(edit events)
+  expect digests.fold(events, ways) == before
+}
