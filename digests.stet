@@ -3,6 +3,7 @@
 pub module
 
 import ./grouping { Bundle }
+import ./representatives { choose }
 
 // Something that happened. Its traits are what it may have in common with others, such as
 // "actor" = "Ann". Ids, and traits' names and values, are compared exactly as they're spelled.
@@ -10,6 +11,7 @@ pub data Event { id: Text, at: Moment, traits: Map<Text, Text> = Map(), is_urgen
 
 pub type Span = Duration where it >= 0s
 pub type MinSize = Int where it >= 1
+pub type RepresentativeLimit = Int where it >= 1
 
 // One way that events may be grouped. A group's members have the same value for each trait in
 // `shared`, the newest is at most `span` after the oldest, and there are at least `min_size`.
@@ -20,11 +22,15 @@ pub data Group { way: Text, shared: Map<Text, Text> }
 
 // One line of a digest.
 pub data Entry {
-  members: List<Text>,  // These are the events' ids, newest first.
-  group: Group?,        // This is none for an event that stands alone.
+  members: List<Text>,           // These are the events' ids, newest first.
+  representatives: List<Event>,  // These are a few of the members, starting with the newest.
+  group: Group?,                 // This is none for an event that stands alone.
   earliest: Moment,
   latest: Moment,
-} where members.size >= 1
+} where 1 <= representatives.size <= members.size
+
+// Returns how many members aren't among the representatives.
+pub fn Entry.other_count(self) -> Size { @members.size - @representatives.size }
 
 pub type Problem = repeated_event(Text)
 
@@ -38,10 +44,15 @@ Problem is Shown {
 
 // Returns the digest of the events, newest entry first. The events may come in any order, and the
 // ways come in order of preference.
-pub fn fold(events: [Event], ways: [Way]) -> List<Entry> fails Problem {
+pub fn fold(
+  events: [Event],
+  ways: [Way],
+  max_representatives: RepresentativeLimit = 3,
+) -> List<Entry> fails Problem {
   check_ids(events)
   timeline = oldest_first(events)
-  var entries = grouping.bundle_all(timeline, ways).map(bundle => entry_of(bundle, timeline, ways))
+  bundles = grouping.bundle_all(timeline, ways)
+  var entries = bundles.map(bundle => entry_of(bundle, timeline, ways, max_representatives))
   entries.sort_with(is_newer)
   entries
 }
@@ -63,11 +74,17 @@ fn oldest_first(events: [Event]) -> List<read Event> {
   timeline
 }
 
-fn entry_of(bundle: Bundle, timeline: [read Event], ways: [Way]) -> Entry {
+fn entry_of(
+  bundle: Bundle,
+  timeline: [read Event],
+  ways: [Way],
+  limit: RepresentativeLimit,
+) -> Entry {
   newest_first = bundle.members.reversed()
   newest = timeline[newest_first[0]]
   Entry {
     members: newest_first.map(position => timeline[position].id),
+    representatives: choose(timeline, newest_first, limit),
     group: bundle.way.map(way => group_of(newest, ways[way])),
     earliest: timeline[bundle.members[0]].at,
     latest: newest.at,

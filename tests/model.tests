@@ -118,3 +118,30 @@ test "the order in which events are given makes no difference" (seed: u32) {
   rng.shuffle(edit events)
   expect digests.fold(events, ways) == before
 }
+
+test "an entry's details are those of its members" (seed: u32) {
+  var rng = random.new(seed)
+  events = draw_events(edit rng, 30)
+  ways = draw_ways(edit rng)
+  limit = 1 + rng.below(4)
+  for entry in digests.fold(events, ways, max_representatives: limit) {
+    members = entry.members.flat_map(id => events.filter(event => event.id == id))
+    expect entry.earliest == members.map(member => member.at).min()
+    expect entry.latest == members.map(member => member.at).max()
+
+    var unlike = List<Event>()
+    for member in members {
+      if unlike.all(other => other.traits != member.traits) { unlike.push(member) }
+    }
+
+    expect entry.representatives == unlike.first_items(limit)
+    expect entry.other_count() == members.count(member => not entry.representatives.has(member))
+
+    group = entry.group else continue
+    way = ways.first_where(way => way.name == group.way) else panic("no such way")
+    expect Set.of(group.shared.keys()) == Set.of(way.shared)
+    expect members.all(
+      member => group.shared.all((name, value) => member.traits.get(name) == value)
+    )
+  }
+}

@@ -1,0 +1,24 @@
+// Chooses the members that an entry shows.
+import ./digests { Event, RepresentativeLimit }
+
+// Returns copies of the first few members that differ in some trait. If Ann edited a file three
+// times and Bo did once, the caller can then write "Ann and Bo", and not "Ann, Ann and Ann".
+pub fn choose(events: [read Event], members: [Size], limit: RepresentativeLimit) -> List<Event> {
+  var chosen = List<Event>(), shown = Set<List<(Str, Str)>>()
+  for position in members {
+    if chosen.size == limit { break }
+    traits = sorted_traits(events[position])
+    if shown.has(traits) { continue }
+    shown.add(traits)
+    chosen.push(events[position])
+  }
+
+  chosen
+}
+
+fn sorted_traits(event: Event) -> List<(Str, Str)> {
+  var traits = List<(Str, Str)>()
+  for name, value in event.traits { traits.push((name, value)) }
+  traits.sort()
+  traits
+}
