@@ -1,7 +1,7 @@
 # Notes
 
 ## Open questions
-- **What if an event in a seen group is later marked urgent?** It can't both stand alone and stay in its entry, and SPEC.md asks for both. The call is refused, and the refusal names the event and the entry, so that the caller chooses which rule gives way.
+- **What if an event in a seen group is later marked urgent?** It can't both stand alone and stay in its entry, and SPEC.md asks for both. The call is refused, and the refusal names the event, so that the caller chooses which rule gives way.
 - **Should "the others" count events, or different people and files?** It counts events, since SPEC.md speaks of members. So "Ann, Bo and 4 more" means four more edits, and not four more people.
 
 ## Rules that must always hold
@@ -16,3 +16,5 @@
 - Times that are equal are ordered by id, byte by byte, with the greater id counting as newer.
 - A way whose minimum is 1 makes groups of one from the events that no larger group took.
 - Two ways may have the same name, such as "3 in five minutes" and "10 in a day" for the same traits.
+- A seen entry keeps its place in the order by its newest member, and keeps the representatives that it had, even if the events, the ways or the limit on representatives have changed since.
+- If a seen event that stands alone becomes urgent, its entry stays seen. To raise it again, leave that entry out of `seen`.

@@ -27,32 +27,41 @@ pub data Entry {
   group: Group?,                 // This is none for an event that stands alone.
   earliest: Moment,
   latest: Moment,
+  is_seen: Bool = false,
 } where 1 <= representatives.size <= members.size
 
 // Returns how many members aren't among the representatives.
 pub fn Entry.other_count(self) -> Size { @members.size - @representatives.size }
 
-pub type Problem = repeated_event(Text)
+// Each of these holds an event's id.
+pub type Problem = repeated_event(Text) | repeated_seen_member(Text) | urgent_in_seen_group(Text)
 
 Problem is Shown {
   fn text(self) -> Text {
     match self {
       :repeated_event(id) => "more than one event has the id {id}"
+      :repeated_seen_member(id) => "the seen entries list event {id} more than once"
+      :urgent_in_seen_group(id) => "event {id} is urgent, but a seen entry groups it with others"
     }
   }
 }
 
 // Returns the digest of the events, newest entry first. The events may come in any order, and the
 // ways come in order of preference.
+//
+// `seen` has entries from earlier digests. Each is returned as it was, with `is_seen` set, whether
+// or not its members are still among the events.
 pub fn fold(
   events: [Event],
   ways: [Way],
+  seen: [Entry] = [],
   max_representatives: RepresentativeLimit = 3,
 ) -> List<Entry> fails Problem {
   check_ids(events)
-  timeline = oldest_first(events)
+  timeline = oldest_first(unseen(events, seen))
   bundles = grouping.bundle_all(timeline, ways)
   var entries = bundles.map(bundle => entry_of(bundle, timeline, ways, max_representatives))
+  for entry in seen { entries.push(Entry { ..entry, is_seen: true }) }
   entries.sort_with(is_newer)
   entries
 }
@@ -66,10 +75,31 @@ fn check_ids(events: [Event]) fails Problem {
   }
 }
 
+// Returns the events that no seen entry holds. Seen entries can't be changed, so it fails if
+// keeping them would tell of an event twice, or hide an urgent one.
+fn unseen(events: [Event], seen: [Entry]) -> List<read Event> fails Problem {
+  var entry_sizes = Map<Str, Size>()
+  for entry in seen {
+    for id in entry.members {
+      if entry_sizes.has(id) { fail :repeated_seen_member(id) }
+      entry_sizes[id] = entry.members.size
+    }
+  }
+
+  var fresh = List<read Event>()
+  for event in events {
+    if entry_sizes.get(event.id) is some(size) {
+      if event.is_urgent and size > 1 { fail :urgent_in_seen_group(event.id) }
+    } else {
+      fresh.push(event)
+    }
+  }
+
+  fresh
+}
+
 // The id settles a tie, so that the order in which the events were given makes no difference.
-fn oldest_first(events: [Event]) -> List<read Event> {
-  var timeline = List<read Event>()
-  for event in events { timeline.push(event) }
+fn oldest_first(take timeline: List<read Event>) -> List<read Event> {
   timeline.sort_with((a, b) => (a.at, a.id[..]) < (b.at, b.id[..]))
   timeline
 }

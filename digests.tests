@@ -105,3 +105,49 @@ test "the order of an event's traits doesn't make it look different" {
   events = [edited("a", 1, "Ann", "x"), Event { id: "b", at: minute(2), traits: swapped }]
   expect fold(events, [by_file(1h, 2)])[0].representatives == [events[1]]
 }
+
+test "a seen group gains no members, and newcomers make their own" {
+  ways = [by_actor(1h, 2)]
+  seen = fold(edits_by_ann([1, 2]), ways)
+  entries = fold(edits_by_ann([0, 1, 2, 3]), ways, seen)
+  expect outline(entries) == "3 0 | 2 1"
+  expect not entries[0].is_seen and entries[1] == Entry { ..seen[0], is_seen: true }
+}
+
+test "a seen single entry isn't drawn into a group" {
+  ways = [by_actor(1h, 2)]
+  expect outline(fold(edits_by_ann([1, 2]), ways, seen: fold(edits_by_ann([1]), ways))) == "2 | 1"
+}
+
+test "a seen group loses no members to a larger one" {
+  ways = [by_actor(1h, 2), by_file(1h, 2)]
+  seen = fold(contested(), ways).filter(entry => entry.group is not none)
+  events = contested() + [edited("d", 4, "Cy", "x"), edited("e", 5, "Di", "x")]
+  expect outline(fold(events, ways)) == "e d c a | b"
+  expect outline(fold(events, ways, seen)) == "e d c | b a"
+}
+
+test "a seen entry outlasts its events and its way" {
+  seen = fold(edits_by_ann([1, 2]), [by_actor(1h, 2)])
+  expect fold([], [], seen, max_representatives: 1) == [Entry { ..seen[0], is_seen: true }]
+}
+
+test "seen entries that overlap are refused" {
+  seen = fold(edits_by_ann([1, 2]), [by_actor(1h, 2)]) + fold(edits_by_ann([2]), [])
+  expect fold([], [], seen) fails :repeated_seen_member("2")
+}
+
+test "an event that has become urgent is refused in a seen group, but not in an entry of its own" {
+  var events = edits_by_ann([1, 2])
+  grouped = fold(events, [by_actor(1h, 2)])
+  apart = fold(events, [])
+  events[0].is_urgent = true
+  expect fold(events, [], seen: grouped) fails :urgent_in_seen_group("1")
+  expect outline(fold(events, [], seen: apart)) == "2 | 1"
+}
+
+test "a problem's message names the event" {
+  problem: Problem =
+    each(:repeated_event("e7"), :repeated_seen_member("e7"), :urgent_in_seen_group("e7"))
+  expect "{problem}".contains("e7")
+}

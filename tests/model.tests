@@ -145,3 +145,27 @@ test "an entry's details are those of its members" (seed: u32) {
     )
   }
 }
+
+test "as events arrive and are read, seen entries stay, and the rest fold among themselves" (
+  seed: u32,
+) {
+  var rng = random.new(seed), seen = List<Entry>()
+  all_events = draw_events(edit rng, 24)
+  ways = draw_ways(edit rng)
+  for count in 0..=all_events.size by 6 {
+    events = all_events[..count]
+    entries = digests.fold(events, ways, seen)
+    expect events.all(event => entries.count(entry => entry.members.has(event.id)) == 1)
+    expect entries.filter(entry => entry.is_seen)
+      == seen.map(entry => Entry { ..entry, is_seen: true })
+
+    rest = events.filter(event => not seen.any(entry => entry.members.has(event.id)))
+    expect lines_of(entries.filter(entry => not entry.is_seen))
+      == plain_digest(rest, ways, every_stretch)
+
+    seen.clear()
+    for entry in entries {
+      if entry.is_seen or rng.below(3) == 0 { seen.push(entry) }
+    }
+  }
+}
