@@ -2,6 +2,7 @@
 
 pub module
 
+import json { Json }
 import ./grouping { Bundle }
 import ./representatives { choose }
 
@@ -29,6 +30,9 @@ pub data Entry {
   latest: Moment,
   is_seen: Bool = false,
 } where 1 <= representatives.size <= members.size
+
+// A caller has to keep seen entries from one digest to the next.
+Entry is Json
 
 // Returns how many members aren't among the representatives.
 pub fn Entry.other_count(self) -> Size { @members.size - @representatives.size }

@@ -1,3 +1,4 @@
+import json
 import ./samples { by_actor, by_file, edited, minute }
 
 // Writes each entry's members, as in "c b | a".
@@ -150,4 +151,18 @@ test "a problem's message names the event" {
   problem: Problem =
     each(:repeated_event("e7"), :repeated_seen_member("e7"), :urgent_in_seen_group("e7"))
   expect "{problem}".contains("e7")
+}
+
+test "entries read back from JSON, to the microsecond" {
+  var events = contested()
+  events[0].at += 1us
+  events[2].is_urgent = true
+  seen = fold(events, [by_actor(1h, 2)])
+  entries = fold(events, [], seen)
+  expect json.decode<List<Entry>>(json.encode(entries)) == entries
+}
+
+test "JSON for an entry with no members is refused" {
+  saved = json.encode(fold(edits_by_ann([1]), []))
+  expect json.try_decode<List<Entry>>(saved.replace(`"members":["1"]`, `"members":[]`)) is none
 }
