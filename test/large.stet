@@ -1,0 +1,53 @@
+// Folds large inputs whose digests are known, in the shapes that would be slowest for a search that
+// started again after each group.
+import digests { Entry, Event, Way }
+
+const event_count = 250_000
+
+data WrongDigest { shape: Text }
+
+fn edited(n: Int, actor: Int, file: Int) -> Event {
+  traits = Map<Text, Text>.of_pairs([("actor", "{actor}"), ("file", "{file}")])
+  Event { id: "e{n}", at: Moment.epoch() + 1s * n, traits }
+}
+
+fn ways(span: Duration) -> List<Way> {
+  [
+    Way { name: "by actor", shared: ["actor"], span },
+    Way { name: "by file", shared: ["file"], span },
+    Way { name: "by both", shared: ["actor", "file"], span },
+  ]
+}
+
+// Fails unless the events fold into entries that all have `size` members.
+fn check(
+  shape: Str,
+  events: [Event],
+  span: Duration,
+  size: Int,
+  seen: [Entry] = [],
+) -> List<Entry> {
+  start = Clock.monotonic()
+  entries = digests.fold(events, ways(span), seen)
+  Console.print("{shape}: {entries.size} entries in {Clock.monotonic() - start}")
+  if entries.size * size != events.size or entries.any(entry => entry.members.size != size) {
+    fail WrongDigest { shape }
+  }
+
+  entries
+}
+
+fn main() {
+  alike = List.filled_by(event_count, n => edited(n, 0, 0))
+  _ = check("one group", alike, 1s * event_count, event_count)
+  _ = check("wide windows that overlap", alike, 999s, 1000)
+  pairs = check("pairs", alike, 1s, 2)
+  _ = check("all seen", alike, 1s * event_count, 2, seen: pairs)
+
+  // Each actor's group takes one event from every file's.
+  grid = List.filled_by(event_count, n => edited(n, n % 500, n / 500))
+  _ = check("groups that cross", grid, 1s * event_count, 500)
+
+  unlike = List.filled_by(event_count, n => edited(n, n, n))
+  _ = check("nothing shared", unlike, 1h, 1)
+}
