@@ -137,3 +137,13 @@ fn group_of(member: Event, way: Way) -> Group {
 fn is_newer(a: Entry, b: Entry) -> Bool {
   (a.latest, a.members[0][..]) > (b.latest, b.members[0][..])
 }
+
+// Whether a way allows two events in one group.
+pub spec fn may_share(a: Event, b: Event, way: Way) -> Bool {
+  not a.is_urgent
+    and not b.is_urgent
+    and (a.at - b.at).abs() <= way.span
+    and every name in way.shared {
+      a.traits.has(name) and a.traits.get(name) == b.traits.get(name)
+    }
+}

@@ -1,6 +1,6 @@
 // Decides which events go together. Events are named by their positions in one list, which is
 // oldest first.
-import ./digests { Event, Way }
+import ./digests { Event, Way, may_share }
 import ./windows { Window, Windows }
 
 // The events of one entry, oldest first. `way` is the position of the way that grouped them.
@@ -11,9 +11,19 @@ data Pick { way: Size, window: Window }
 
 // Takes the largest eligible group until there's none, and leaves the other events alone.
 pub fn bundle_all(events: [read Event], ways: [Way]) -> List<Bundle> {
+  claim every position in 0..events.size { times_bundled(result, position) == 1 }
+  claim every bundle in result { is_allowed(bundle, events, ways) }
+
   var windows = ways.map(way => Windows.new(events, way))
   var bundles = List<Bundle>(), is_placed = List.filled(events.size, false)
   while next_pick(windows, ways) is some(pick) {
+    invariant is_placed.size == events.size
+    invariant every position in 0..events.size {
+      times_bundled(bundles, position) == Int(is_placed[position])
+    }
+
+    invariant every bundle in bundles { is_allowed(bundle, events, ways) }
+
     lineup = windows[pick.way].lineup_from(pick.window)
     members = gather(events, ways[pick.way], lineup, edit is_placed)
     if members.size != pick.window.size { panic("a window's events were miscounted") }
@@ -26,6 +36,12 @@ pub fn bundle_all(events: [read Event], ways: [Way]) -> List<Bundle> {
   }
 
   for position in 0..events.size {
+    invariant every other in 0..events.size {
+      times_bundled(bundles, other) == Int(is_placed[other] or other < position)
+    }
+
+    invariant every bundle in bundles { is_allowed(bundle, events, ways) }
+
     if not is_placed[position] { bundles.push(Bundle { way: none, members: [position] }) }
   }
 
@@ -34,6 +50,10 @@ pub fn bundle_all(events: [read Event], ways: [Way]) -> List<Bundle> {
 
 // A later way has to offer a larger group to displace an earlier one's.
 fn next_pick(windows: [Windows], ways: [Way]) -> Pick? {
+  claim if result is some(pick) {
+    pick.way < ways.size and pick.window.size >= ways[pick.way].min_size
+  }
+
   var best: Pick? = none
   for way, of_way in windows {
     window = of_way.largest() else continue
@@ -47,6 +67,16 @@ fn next_pick(windows: [Windows], ways: [Way]) -> Pick? {
 
 // Places the events of the window that begins the lineup, and returns those that were still free.
 fn gather(events: [read Event], way: Way, lineup: [Size], edit is_placed: [Bool]) -> List<Size> {
+  claim is_placed.size == old is_placed.size
+  claim every position in 0..is_placed.size {
+    Int(is_placed[position]) == Int((old is_placed)[position]) + result.count_of(position)
+  }
+
+  claim every position in result { position < events.size }
+  claim every a in result {
+    every b in result { may_share(events[a], events[b], way) }
+  }
+
   opener = events[lineup[0]]
   var members = List<Size>()
   for position in lineup {
@@ -65,4 +95,22 @@ fn is_in_window(event: Event, opener: Event, way: Way) -> Bool {
     and way.shared.all(
       name => event.traits.has(name) and event.traits.get(name) == opener.traits.get(name)
     )
+}
+
+// The claims above are written in these terms.
+
+pub spec fn times_bundled(bundles: [Bundle], position: Int) -> Int {
+  bundles.sum(bundle => bundle.members.count_of(position))
+}
+
+// A bundle is one event, or a group that its way allows.
+pub spec fn is_allowed(bundle: Bundle, events: [read Event], ways: [Way]) -> Bool {
+  (every position in bundle.members { position < events.size })
+    and if bundle.way is some(way) {
+      way < ways.size and bundle.members.size >= ways[way].min_size and every a in bundle.members {
+        every b in bundle.members { may_share(events[a], events[b], ways[way]) }
+      }
+    } else {
+      bundle.members.size == 1
+    }
 }
