@@ -61,19 +61,91 @@ pub fn fold(
   seen: [Entry] = [],
   max_representatives: RepresentativeLimit = 3,
 ) -> List<Entry> fails Problem {
+  // A call is only refused if its input leaves no way to keep the rules below.
+  claim succeeds == (events.all_distinct(event => event.id) and can_keep(seen, events))
+
+  // Every event is in exactly one entry, and no member is made up.
+  claim if succeeds {
+    every event in events { times_listed(result, event.id) == 1 }
+  }
+
+  claim if succeeds {
+    every id: Text {
+      events.any(event => event.id == id) or times_listed(result, id) == times_listed(seen, id)
+    }
+  }
+
+  // An urgent event stands alone.
+  claim if succeeds { urgent_stand_alone(result, events) }
+
+  // A seen entry comes back as it was.
+  claim if succeeds {
+    every entry in seen { result.has(Entry { ..entry, is_seen: true }) }
+  }
+
+  // Any other entry is one event, or a group that its way allows.
+  claim if succeeds {
+    every entry in result {
+      if entry.is_seen {
+        any given in seen { entry == Entry { ..given, is_seen: true } }
+      } else {
+        is_eligible(entry, events, ways)
+      }
+    }
+  }
+
   check_ids(events)
-  timeline = oldest_first(unseen(events, seen))
-  bundles = grouping.bundle_all(timeline, ways)
-  var entries = bundles.map(bundle => entry_of(bundle, timeline, ways, max_representatives))
-  for entry in seen { entries.push(Entry { ..entry, is_seen: true }) }
+  fresh = unseen(events, seen)
+  timeline = oldest_first(fresh)
+  prove timeline.all_distinct(event => event.id)
+  made = new_entries(timeline, ways, max_representatives)
+  kept = seen.map(entry => Entry { ..entry, is_seen: true })
+  prove every id: Text { times_listed(kept, id) == times_listed(seen, id) }
+  prove every event in timeline {
+    any given in events { identical(given, event) } and times_listed(seen, event.id) == 0
+  }
+
+  prove every event in events {
+    times_listed(seen, event.id) > 0 or any other in timeline { identical(other, event) }
+  }
+
+  prove every entry in made { is_eligible(entry, events, ways) }
+  prove every id: Text {
+    timeline.any(event => event.id == id) or times_listed(made, id) == 0
+  }
+
+  prove every event in events {
+    times_listed(made, event.id) + times_listed(seen, event.id) == 1
+  }
+
+  prove every id: Text {
+    events.any(event => event.id == id) or times_listed(made, id) == 0
+  }
+
+  prove urgent_stand_alone(made, events)
+  prove urgent_stand_alone(kept, events)
+  prove every id: Text {
+    times_listed(made + kept, id) == times_listed(made, id) + times_listed(seen, id)
+  }
+
+  var entries = made + kept
+  spec unsorted = entries
   entries.sort_with(is_newer)
+  prove every id: Text { times_listed(entries, id) == times_listed(unsorted, id) }
   entries
 }
 
 // Entries name their members by id, so two events with one id couldn't be told apart.
 fn check_ids(events: [Event]) fails Problem {
+  claim succeeds == events.all_distinct(event => event.id)
+
   var ids = Set<Str>()
-  for event in events {
+  for at, event in events {
+    invariant events[..at].all_distinct(other => other.id)
+    invariant every id: Text {
+      ids.has(id) == any before in 0..at { events[before].id == id }
+    }
+
     if ids.has(event.id) { fail :repeated_event(event.id) }
     ids.add(event.id)
   }
@@ -82,17 +154,18 @@ fn check_ids(events: [Event]) fails Problem {
 // Returns the events that no seen entry holds. Seen entries can't be changed, so it fails if
 // keeping them would tell of an event twice, or hide an urgent one.
 fn unseen(events: [Event], seen: [Entry]) -> List<read Event> fails Problem {
-  var entry_sizes = Map<Str, Size>()
-  for entry in seen {
-    for id in entry.members {
-      if entry_sizes.has(id) { fail :repeated_seen_member(id) }
-      entry_sizes[id] = entry.members.size
-    }
+  claim succeeds == can_keep(seen, events)
+  claim if succeeds {
+    identical(result, events.filter(event => times_listed(seen, event.id) == 0))
   }
 
+  sizes = entry_sizes(seen)
   var fresh = List<read Event>()
-  for event in events {
-    if entry_sizes.get(event.id) is some(size) {
+  for at, event in events {
+    invariant urgent_stand_alone(seen, events[..at])
+    invariant identical(fresh, events[..at].filter(other => times_listed(seen, other.id) == 0))
+
+    if sizes.get(event.id) is some(size) {
       if event.is_urgent and size > 1 { fail :urgent_in_seen_group(event.id) }
     } else {
       fresh.push(event)
@@ -102,10 +175,66 @@ fn unseen(events: [Event], seen: [Entry]) -> List<read Event> fails Problem {
   fresh
 }
 
+// Returns the size of the entry that each member is in.
+fn entry_sizes(seen: [Entry]) -> Map<Str, Size> fails Problem {
+  claim succeeds == every id: Text { times_listed(seen, id) <= 1 }
+  claim if succeeds {
+    every id: Text { times_listed(seen, id) == Int(result.has(id)) }
+  }
+
+  claim if succeeds {
+    every entry in seen {
+      every id in entry.members { result.get(id) == entry.members.size }
+    }
+  }
+
+  var sizes = Map<Str, Size>()
+  for done, entry in seen {
+    invariant every id: Text { times_listed(seen[..done], id) == Int(sizes.has(id)) }
+    invariant every earlier in seen[..done] {
+      every id in earlier.members { sizes.get(id) == earlier.members.size }
+    }
+
+    for at, member in entry.members {
+      invariant every id: Text {
+        times_listed(seen[..done], id) + entry.members[..at].count_of(id) == Int(sizes.has(id))
+      }
+
+      invariant every earlier in seen[..done] {
+        every id in earlier.members { sizes.get(id) == earlier.members.size }
+      }
+
+      invariant every id in entry.members[..at] { sizes.get(id) == entry.members.size }
+
+      prove entry.members.count_of(member) > entry.members[..at].count_of(member)
+      prove times_listed(seen, member)
+        >= times_listed(seen[..done], member) + entry.members.count_of(member)
+      if sizes.has(member) { fail :repeated_seen_member(member) }
+      sizes[member] = entry.members.size
+    }
+  }
+
+  sizes
+}
+
 // The id settles a tie, so that the order in which the events were given makes no difference.
 fn oldest_first(take timeline: List<read Event>) -> List<read Event> {
   timeline.sort_with((a, b) => (a.at, a.id[..]) < (b.at, b.id[..]))
   timeline
+}
+
+fn new_entries(timeline: [read Event], ways: [Way], limit: RepresentativeLimit) -> List<Entry> {
+  proved require timeline.all_distinct(event => event.id)
+  claim every event in timeline { times_listed(result, event.id) == 1 }
+  claim every entry in result {
+    every id in entry.members {
+      any event in timeline { event.id == id }
+    }
+  }
+
+  claim every entry in result { not entry.is_seen and is_eligible(entry, timeline, ways) }
+
+  grouping.bundle_all(timeline, ways).map(bundle => entry_of(bundle, timeline, ways, limit))
 }
 
 fn entry_of(
@@ -114,6 +243,18 @@ fn entry_of(
   ways: [Way],
   limit: RepresentativeLimit,
 ) -> Entry {
+  proved require timeline.all_distinct(event => event.id),
+    grouping.is_allowed(bundle, timeline, ways)
+  claim every position, event in timeline {
+    result.members.count_of(event.id) == bundle.members.count_of(position)
+  }
+
+  claim every id in result.members {
+    any event in timeline { event.id == id }
+  }
+
+  claim not result.is_seen and is_eligible(result, timeline, ways)
+
   newest_first = bundle.members.reversed()
   newest = timeline[newest_first[0]]
   Entry {
@@ -138,6 +279,8 @@ fn is_newer(a: Entry, b: Entry) -> Bool {
   (a.latest, a.members[0][..]) > (b.latest, b.members[0][..])
 }
 
+// The claims above are written in these terms.
+
 // Whether a way allows two events in one group.
 pub spec fn may_share(a: Event, b: Event, way: Way) -> Bool {
   not a.is_urgent
@@ -146,4 +289,33 @@ pub spec fn may_share(a: Event, b: Event, way: Way) -> Bool {
     and every name in way.shared {
       a.traits.has(name) and a.traits.get(name) == b.traits.get(name)
     }
+}
+
+pub spec fn times_listed(entries: [Entry], id: Str) -> Int {
+  entries.sum(entry => entry.members.count_of(id))
+}
+
+pub spec fn urgent_stand_alone(entries: [Entry], events: [Event]) -> Bool {
+  every entry in entries {
+    every event in events {
+      if event.is_urgent and entry.members.has(event.id) { entry.members.size == 1 }
+    }
+  }
+}
+
+// Whether the seen entries can stay as they are without breaking another rule.
+pub spec fn can_keep(seen: [Entry], events: [Event]) -> Bool {
+  urgent_stand_alone(seen, events) and every id: Text { times_listed(seen, id) <= 1 }
+}
+
+// Whether an entry is one event, or a group that a way of its name allows.
+pub spec fn is_eligible(entry: Entry, events: [Event], ways: [Way]) -> Bool {
+  group = entry.group else return entry.members.size == 1
+  any way in ways {
+    way.name == group.way and entry.members.size >= way.min_size and every a in events {
+      every b in events {
+        if entry.members.has(a.id) and entry.members.has(b.id) { may_share(a, b, way) }
+      }
+    }
+  }
 }
