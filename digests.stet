@@ -94,6 +94,11 @@ pub fn fold(
     }
   }
 
+  // Its representatives are a few of its own members, each shown once.
+  claim if succeeds {
+    every entry in result { entry.is_seen or is_represented(entry, max_representatives) }
+  }
+
   check_ids(events)
   fresh = unseen(events, seen)
   timeline = oldest_first(fresh)
@@ -233,6 +238,7 @@ fn new_entries(timeline: [read Event], ways: [Way], limit: RepresentativeLimit) 
   }
 
   claim every entry in result { not entry.is_seen and is_eligible(entry, timeline, ways) }
+  claim every entry in result { is_represented(entry, limit) }
 
   grouping.bundle_all(timeline, ways).map(bundle => entry_of(bundle, timeline, ways, limit))
 }
@@ -254,6 +260,7 @@ fn entry_of(
   }
 
   claim not result.is_seen and is_eligible(result, timeline, ways)
+  claim is_represented(result, limit)
 
   newest_first = bundle.members.reversed()
   newest = timeline[newest_first[0]]
@@ -318,4 +325,10 @@ pub spec fn is_eligible(entry: Entry, events: [Event], ways: [Way]) -> Bool {
       }
     }
   }
+}
+
+pub spec fn is_represented(entry: Entry, limit: Int) -> Bool {
+  entry.representatives.size <= limit
+    and entry.representatives.all_distinct(event => event.id)
+    and every event in entry.representatives { entry.members.has(event.id) }
 }

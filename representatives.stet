@@ -4,8 +4,22 @@ import ./digests { Event, RepresentativeLimit }
 // Returns copies of the first few members that differ in some trait. If Ann edited a file three
 // times and Bo did once, the caller can then write "Ann and Bo", and not "Ann, Ann and Ann".
 pub fn choose(events: [read Event], members: [Size], limit: RepresentativeLimit) -> List<Event> {
+  proved require events.all_distinct(event => event.id),
+    every position in members { position < events.size }
+  claim result.size <= limit and result.all_distinct(event => event.id)
+  claim every event in result {
+    any position in members { identical(event, events[position]) }
+  }
+
   var chosen = List<Event>(), shown = Set<List<(Str, Str)>>()
   for position in members {
+    invariant chosen.size <= limit and chosen.all_distinct(event => event.id)
+    invariant every event in chosen {
+      any other in members {
+        identical(event, events[other]) and shown.has(sorted_traits(events[other]))
+      }
+    }
+
     if chosen.size == limit { break }
     traits = sorted_traits(events[position])
     if shown.has(traits) { continue }
