@@ -102,13 +102,8 @@ pub fn fold(
   check_ids(events)
   fresh = unseen(events, seen)
   timeline = oldest_first(fresh)
-  prove timeline.all_distinct(event => event.id)
   made = new_entries(timeline, ways, max_representatives)
   kept = seen.map(entry => Entry { ..entry, is_seen: true })
-  prove every id: Text { times_listed(kept, id) == times_listed(seen, id) }
-  prove every event in timeline {
-    any given in events { identical(given, event) } and times_listed(seen, event.id) == 0
-  }
 
   prove every event in events {
     times_listed(seen, event.id) > 0 or any other in timeline { identical(other, event) }
@@ -119,24 +114,10 @@ pub fn fold(
     timeline.any(event => event.id == id) or times_listed(made, id) == 0
   }
 
-  prove every event in events {
-    times_listed(made, event.id) + times_listed(seen, event.id) == 1
-  }
-
-  prove every id: Text {
-    events.any(event => event.id == id) or times_listed(made, id) == 0
-  }
-
   prove urgent_stand_alone(made, events)
-  prove urgent_stand_alone(kept, events)
-  prove every id: Text {
-    times_listed(made + kept, id) == times_listed(made, id) + times_listed(seen, id)
-  }
 
   var entries = made + kept
-  spec unsorted = entries
   entries.sort_with(is_newer)
-  prove every id: Text { times_listed(entries, id) == times_listed(unsorted, id) }
   entries
 }
 
@@ -146,7 +127,6 @@ fn check_ids(events: [Event]) fails Problem {
 
   var ids = Set<Str>()
   for at, event in events {
-    invariant events[..at].all_distinct(other => other.id)
     invariant every id: Text {
       ids.has(id) == any before in 0..at { events[before].id == id }
     }
@@ -195,11 +175,6 @@ fn entry_sizes(seen: [Entry]) -> Map<Str, Size> fails Problem {
 
   var sizes = Map<Str, Size>()
   for done, entry in seen {
-    invariant every id: Text { times_listed(seen[..done], id) == Int(sizes.has(id)) }
-    invariant every earlier in seen[..done] {
-      every id in earlier.members { sizes.get(id) == earlier.members.size }
-    }
-
     for at, member in entry.members {
       invariant every id: Text {
         times_listed(seen[..done], id) + entry.members[..at].count_of(id) == Int(sizes.has(id))

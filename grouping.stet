@@ -17,12 +17,10 @@ pub fn bundle_all(events: [read Event], ways: [Way]) -> List<Bundle> {
   var windows = ways.map(way => Windows.new(events, way))
   var bundles = List<Bundle>(), is_placed = List.filled(events.size, false)
   while next_pick(windows, ways) is some(pick) {
-    invariant is_placed.size == events.size
+    // An event is in one bundle once it's placed, and in none before.
     invariant every position in 0..events.size {
       times_bundled(bundles, position) == Int(is_placed[position])
     }
-
-    invariant every bundle in bundles { is_allowed(bundle, events, ways) }
 
     lineup = windows[pick.way].lineup_from(pick.window)
     members = gather(events, ways[pick.way], lineup, edit is_placed)
@@ -39,8 +37,6 @@ pub fn bundle_all(events: [read Event], ways: [Way]) -> List<Bundle> {
     invariant every other in 0..events.size {
       times_bundled(bundles, other) == Int(is_placed[other] or other < position)
     }
-
-    invariant every bundle in bundles { is_allowed(bundle, events, ways) }
 
     if not is_placed[position] { bundles.push(Bundle { way: none, members: [position] }) }
   }

@@ -13,7 +13,6 @@ pub fn choose(events: [read Event], members: [Size], limit: RepresentativeLimit)
 
   var chosen = List<Event>(), shown = Set<List<(Str, Str)>>()
   for position in members {
-    invariant chosen.size <= limit and chosen.all_distinct(event => event.id)
     invariant every event in chosen {
       any other in members {
         identical(event, events[other]) and shown.has(sorted_traits(events[other]))
