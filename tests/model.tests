@@ -169,3 +169,9 @@ test "as events arrive and are read, seen entries stay, and the rest fold among 
     }
   }
 }
+
+// Stet draws these itself, so they have odd texts, and times and spans at the ends of their ranges.
+test "odd events and ways fold as the model says" (drawn: List<Event>, ways: List<Way>) {
+  events = List.filled_by(min(drawn.size, 20), n => Event { ..drawn[n], id: "{drawn[n].id} {n}" })
+  expect lines_of(digests.fold(events, ways)) == plain_digest(events, ways, every_stretch)
+}
