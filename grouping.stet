@@ -17,6 +17,8 @@ pub fn bundle_all(events: [read Event], ways: [Way]) -> List<Bundle> {
   var windows = ways.map(way => Windows.new(events, way))
   var bundles = List<Bundle>(), is_placed = List.filled(events.size, false)
   while next_pick(windows, ways) is some(pick) {
+    decreases events.size - is_placed.count_of(true)
+
     // An event is in one bundle once it's placed, and in none before.
     invariant every position in 0..events.size {
       times_bundled(bundles, position) == Int(is_placed[position])
@@ -64,6 +66,7 @@ fn next_pick(windows: [Windows], ways: [Way]) -> Pick? {
 // Places the events of the window that begins the lineup, and returns those that were still free.
 fn gather(events: [read Event], way: Way, lineup: [Size], edit is_placed: [Bool]) -> List<Size> {
   claim is_placed.size == old is_placed.size
+  claim is_placed.count_of(true) == (old is_placed).count_of(true) + result.size
   claim every position in 0..is_placed.size {
     Int(is_placed[position]) == Int((old is_placed)[position]) + result.count_of(position)
   }
