@@ -96,9 +96,11 @@ pub fn fold(
     }
   }
 
-  // Its representatives are a few of its own members, each shown once.
+  // Its representatives are copies of a few of its own members, each shown once.
   claim if succeeds {
-    every entry in result { entry.is_seen or is_represented(entry, max_representatives) }
+    every entry in result {
+      entry.is_seen or is_represented(entry, events, max_representatives)
+    }
   }
 
   check_ids(events)
@@ -112,6 +114,7 @@ pub fn fold(
   }
 
   prove every entry in made { is_eligible(entry, events, ways) }
+  prove every entry in made { is_represented(entry, events, max_representatives) }
   prove every id: Text {
     timeline.any(event => event.id == id) or times_listed(made, id) == 0
   }
@@ -215,7 +218,7 @@ fn new_entries(timeline: [read Event], ways: [Way], limit: RepresentativeLimit) 
   }
 
   claim every entry in result { not entry.is_seen and is_eligible(entry, timeline, ways) }
-  claim every entry in result { is_represented(entry, limit) }
+  claim every entry in result { is_represented(entry, timeline, limit) }
 
   grouping.bundle_all(timeline, ways).map(bundle => entry_of(bundle, timeline, ways, limit))
 }
@@ -237,7 +240,7 @@ fn entry_of(
   }
 
   claim not result.is_seen and is_eligible(result, timeline, ways)
-  claim is_represented(result, limit)
+  claim is_represented(result, timeline, limit)
 
   newest_first = bundle.members.reversed()
   newest = timeline[newest_first[0]]
@@ -251,6 +254,8 @@ fn entry_of(
 }
 
 fn group_of(member: Event, way: Way) -> Group {
+  claim describes(result, way, member)
+
   var shared = Map<Text, Text>()
   for name in way.shared {
     shared[name] = member.traits.get(name) else panic("a member has all of its way's traits")
@@ -292,20 +297,36 @@ pub spec fn can_keep(seen: [Entry], events: [Event]) -> Bool {
   urgent_stand_alone(seen, events) and every id: Text { times_listed(seen, id) <= 1 }
 }
 
-// Whether an entry is one event, or a group that a way of its name allows.
+// Whether an entry is one event, or a group that some way allows.
 pub spec fn is_eligible(entry: Entry, events: [Event], ways: [Way]) -> Bool {
-  group = entry.group else return entry.members.size == 1
-  any way in ways {
-    way.name == group.way and entry.members.size >= way.min_size and every a in events {
-      every b in events {
-        if entry.members.has(a.id) and entry.members.has(b.id) { may_share(a, b, way) }
+  if entry.group is none { return entry.members.size == 1 }
+  any way in ways { is_grouped_by(entry, way, events) }
+}
+
+// Whether a way allows an entry's members, and the entry says truly why they're together.
+pub spec fn is_grouped_by(entry: Entry, way: Way, events: [Event]) -> Bool {
+  group = entry.group else return false
+  entry.members.size >= way.min_size and every a in events {
+    if entry.members.has(a.id) {
+      describes(group, way, a) and every b in events {
+        if entry.members.has(b.id) { may_share(a, b, way) }
       }
     }
   }
 }
 
-pub spec fn is_represented(entry: Entry, limit: Int) -> Bool {
+// Whether a group has the way's name, a member's values of the way's traits, and no other values.
+pub spec fn describes(group: Group, way: Way, member: Event) -> Bool {
+  group.way == way.name
+    and (every name in way.shared { group.shared.get(name) == member.traits.get(name) })
+    and every name: Text { group.shared.has(name) == way.shared.has(name) }
+}
+
+pub spec fn is_represented(entry: Entry, events: [Event], limit: Int) -> Bool {
   entry.representatives.size <= limit
     and entry.representatives.all_distinct(event => event.id)
-    and every event in entry.representatives { entry.members.has(event.id) }
+    and entry.representatives[0].id == entry.members[0]
+    and every shown in entry.representatives {
+      entry.members.has(shown.id) and any event in events { identical(event, shown) }
+    }
 }

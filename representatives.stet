@@ -7,6 +7,8 @@ pub fn choose(events: [read Event], members: [Size], limit: RepresentativeLimit)
   proved require events.all_distinct(event => event.id),
     every position in members { position < events.size }
   claim result.size <= limit and result.all_distinct(event => event.id)
+  claim result.size <= members.size
+  claim if members.size > 0 { result.size > 0 and identical(result[0], events[members[0]]) }
   claim every event in result {
     any position in members { identical(event, events[position]) }
   }
