@@ -3,8 +3,13 @@
 // It's a segment tree over the differences between neighboring scores. Lowering a run changes only
 // the differences at its two ends, so it takes logarithmic time however long the run is.
 
+part proofs/scoreboard
+
 // Of two equal scores, the one with the lower rank leads.
 pub data Standing { score: Int, rank: Size }
+
+// Scores stay this close to zero, so that their differences can't overflow.
+pub const max_score = 1 << 56
 
 // A node covers a run of slots, and measures their scores from the slot just before that run.
 // `rise` is the last one's score, and `leader` is none if they have all retired.
@@ -12,48 +17,138 @@ type Node { rise: Int = 0, leader: Standing? = none }
 
 // Node 1 is the root, and node n's children are 2n and 2n + 1. The second half are the leaves.
 pub type Scoreboard { nodes: List<Node> }
+  claim has_leaves(@nodes) and is_joined_from(@nodes, 1)
+  claim scores_within(leaves_of(@nodes), max_score)
 
-// Makes a slot for each standing.
+// Makes a slot for each standing. It may add slots after those, which have retired already.
 pub fn Scoreboard.new(standings: [Standing]) -> Scoreboard {
+  proved require every standing in standings { -max_score <= standing.score <= max_score }
+  claim never panics
+  claim result.slot_count() >= standings.size
+  claim every slot, standing in standings {
+    result.score(slot) == standing.score and result.rank(slot) == standing.rank
+  }
+
+  claim every slot in standings.size..result.slot_count() { result.rank(slot) is none }
+
   var leaf_count = 1
-  while leaf_count < standings.size { leaf_count *= 2 }
+  while leaf_count < standings.size {
+    invariant is_power_of_two(leaf_count)
+
+    leaf_count *= 2
+  }
 
   var nodes = List.filled(2 * leaf_count, Node {}), previous = 0
   for slot, standing in standings {
+    invariant nodes.size == 2 * leaf_count
+    invariant previous == if slot == 0 { 0 } else { standings[slot - 1].score }
+    invariant every other in 0..leaf_count {
+      is_first_leaf(nodes[leaf_count + other], standings[..slot], other)
+    }
+
     rise = standing.score - previous
     nodes[leaf_count + slot] = Node { rise, leader: Standing { score: rise, rank: standing.rank } }
     previous = standing.score
   }
 
-  for at in reverse 1..leaf_count { nodes[at] = joined(nodes[2 * at], nodes[2 * at + 1]) }
+  spec leaves = leaves_of(nodes)
+  proof first_scores(leaves, standings)
+  for at in reverse 1..leaf_count {
+    invariant nodes.size == 2 * leaf_count and leaves_of(nodes) == leaves
+    invariant is_joined_from(nodes, at)
+
+    proof {
+      node_is_small(nodes, 2 * at)
+      node_is_small(nodes, 2 * at + 1)
+    }
+
+    nodes[at] = joined(nodes[2 * at], nodes[2 * at + 1])
+  }
+
   Scoreboard { nodes }
 }
 
 // Returns the best standing among the slots that haven't retired.
-pub fn Scoreboard.leader(self) -> Standing? { @nodes[1].leader }
+pub fn Scoreboard.leader(self) -> Standing? {
+  claim never panics
+  claim every slot in 0..@slot_count() {
+    if @rank(slot) is some(rank) {
+      result is some(best) and not passes(@score(slot), rank, best.score, best.rank)
+    }
+  }
+
+  claim if result is some(best) {
+    any slot in 0..@slot_count() { @score(slot) == best.score and @rank(slot) == best.rank }
+  }
+
+  proof root_is_right(@nodes)
+  @nodes[1].leader
+}
 
 // Takes a slot out of the running, and takes a point from each slot in `lower_from..slot`.
 pub fn Scoreboard.retire(edit self, slot: Size, lower_from: Size) {
   require lower_from <= slot
+  proved require slot < @slot_count(),
+    every other in lower_from..slot { @score(other) > -max_score }
+  claim never panics
+  claim @slot_count() == (old self).slot_count()
+  claim every other in 0..@slot_count() {
+    @score(other) == (old self).score(other) - Int(lower_from <= other < slot)
+  }
 
+  claim every other in 0..@slot_count() {
+    @rank(other) == if other == slot { none } else { (old self).rank(other) }
+  }
+
+  add_from(edit @nodes, lower_from, -1)
+  spec before = @nodes
   @nodes[@nodes.size / 2 + slot].leader = none
-  @add_from(lower_from, -1)
-  @add_from(slot, 1)
+  proof scores_shift(leaves_of(before), leaves_of(@nodes), slot, 0)
+  add_from(edit @nodes, slot, 1)
 }
 
-// Adds points to a slot, and to all those after it.
-fn Scoreboard.add_from(edit self, slot: Size, points: Int) {
-  var at = @nodes.size / 2 + slot
-  @nodes[at].rise += points
-  if edit @nodes[at].leader is some(leader) { leader.score += points }
+// Adds points to a slot, and to all those after it. It works out each node above that slot afresh.
+fn add_from(edit nodes: [Node], slot: Size, points: Int) {
+  proved require has_leaves(nodes), slot < nodes.size / 2, -1 <= points <= 1
+  proved require is_joined_except(nodes, (nodes.size / 2 + slot) / 2)
+  proved require scores_within(leaves_of(nodes), max_score + 1)
+  claim never panics
+  claim nodes.size == old nodes.size and has_leaves(nodes) and is_joined_from(nodes, 1)
+  claim every other in 0..nodes.size / 2 {
+    score_in(leaves_of(nodes), other)
+      == score_in(leaves_of(old nodes), other) + if other >= slot { points } else { 0 }
+  }
 
+  claim every other in 0..nodes.size / 2 {
+    rank_in(leaves_of(nodes), other) == rank_in(leaves_of(old nodes), other)
+  }
+
+  var at = nodes.size / 2 + slot
+  prove nodes[at].rise == score_in(leaves_of(nodes), slot) - score_in(leaves_of(nodes), slot - 1)
+  nodes[at].rise += points
+  if edit nodes[at].leader is some(leader) { leader.score += points }
+
+  spec leaves = leaves_of(nodes)
+  proof scores_shift(leaves_of(old nodes), leaves, slot, points)
   while at > 1 {
+    invariant 1 <= at < nodes.size and nodes.size == old nodes.size and leaves_of(nodes) == leaves
+    invariant is_joined_except(nodes, at / 2)
+
     at /= 2
-    @nodes[at] = joined(@nodes[2 * at], @nodes[2 * at + 1])
+    proof {
+      node_is_small(nodes, 2 * at)
+      node_is_small(nodes, 2 * at + 1)
+    }
+
+    nodes[at] = joined(nodes[2 * at], nodes[2 * at + 1])
   }
 }
 
 fn joined(left: Node, right: Node) -> Node {
+  proved require is_small(left), is_small(right)
+  claim never panics
+  claim is_join(result, left, right)
+
   rise = left.rise + right.rise
   best = right.leader else return Node { rise, leader: left.leader }
   challenger = Standing { score: left.rise + best.score, rank: best.rank }
@@ -63,4 +158,18 @@ fn joined(left: Node, right: Node) -> Node {
 
 fn leads(a: Standing, b: Standing) -> Bool {
   a.score > b.score or (a.score == b.score and a.rank < b.rank)
+}
+
+// The claims above are written in these terms.
+
+pub spec fn Scoreboard.slot_count(self) -> Int { @nodes.size / 2 }
+
+pub spec fn Scoreboard.score(self, slot: Int) -> Int { score_in(leaves_of(@nodes), slot) }
+
+// It's none once the slot has retired.
+pub spec fn Scoreboard.rank(self, slot: Int) -> Int? { rank_in(leaves_of(@nodes), slot) }
+
+// Whether one score and rank come strictly ahead of another.
+pub spec fn passes(score: Int, rank: Int, other_score: Int, other_rank: Int) -> Bool {
+  score > other_score or (score == other_score and rank < other_rank)
 }
