@@ -5,6 +5,7 @@ pub module
 import json { Json }
 import ./grouping { Bundle }
 import ./representatives { choose }
+import ./windows { is_in_time_order }
 
 // Something that happened. Its traits are what it may have in common with others, such as
 // "actor" = "Ann". Ids, and traits' names and values, are compared exactly as they're spelled.
@@ -204,12 +205,14 @@ fn entry_sizes(seen: [Entry]) -> Map<Str, Size> fails Problem {
 
 // The id settles a tie, so that the order in which the events were given makes no difference.
 fn oldest_first(take timeline: List<read Event>) -> List<read Event> {
+  claim is_permutation(result, timeline) and is_in_time_order(result)
+
   timeline.sort_with((a, b) => (a.at, a.id[..]) < (b.at, b.id[..]))
   timeline
 }
 
 fn new_entries(timeline: [read Event], ways: [Way], limit: RepresentativeLimit) -> List<Entry> {
-  proved require timeline.all_distinct(event => event.id)
+  proved require timeline.all_distinct(event => event.id), is_in_time_order(timeline)
   claim every event in timeline { times_listed(result, event.id) == 1 }
   claim every entry in result {
     every id in entry.members {

@@ -1,7 +1,11 @@
 // Decides which events go together. Events are named by their positions in one list, which is
 // oldest first.
 import ./digests { Event, Way, may_share }
-import ./windows { Window, Windows }
+import ./windows {
+  Window, Windows, are_ascending, is_in_time_order, left_in_window, starts_with_window,
+}
+
+part proofs/grouping
 
 // The events of one entry, oldest first. `way` is the position of the way that grouped them.
 pub data Bundle { way: Size?, members: List<Size> }
@@ -11,6 +15,7 @@ data Pick { way: Size, window: Window }
 
 // Takes the largest eligible group until there's none, and leaves the other events alone.
 pub fn bundle_all(events: [read Event], ways: [Way]) -> List<Bundle> {
+  proved require is_in_time_order(events)
   claim every position in 0..events.size { times_bundled(result, position) == 1 }
   claim every bundle in result { is_allowed(bundle, events, ways) }
 
@@ -24,14 +29,15 @@ pub fn bundle_all(events: [read Event], ways: [Way]) -> List<Bundle> {
       times_bundled(bundles, position) == Int(is_placed[position])
     }
 
+    invariant is_placed.size == events.size and are_up_to_date(windows, events, ways, is_placed)
+    invariant every bundle in bundles { is_allowed(bundle, events, ways) }
+
     lineup = windows[pick.way].lineup_from(pick.window)
     members = gather(events, ways[pick.way], lineup, edit is_placed)
-    if members.size != pick.window.size { panic("a window's events were miscounted") }
-
-    for edit of_way in windows {
-      for position in members { of_way.remove(position) }
-    }
-
+    prove members.size == pick.window.size
+    remove_all(edit windows, members)
+    prove are_up_to_date(windows, events, ways, is_placed)
+    prove is_allowed(Bundle { way: pick.way, members }, events, ways)
     bundles.push(Bundle { way: pick.way, members })
   }
 
@@ -48,8 +54,11 @@ pub fn bundle_all(events: [read Event], ways: [Way]) -> List<Bundle> {
 
 // A later way has to offer a larger group to displace an earlier one's.
 fn next_pick(windows: [Windows], ways: [Way]) -> Pick? {
+  proved require windows.size == ways.size
   claim if result is some(pick) {
-    pick.way < ways.size and pick.window.size >= ways[pick.way].min_size
+    pick.way < ways.size
+      and pick.window.size >= ways[pick.way].min_size
+      and windows[pick.way].is_open(pick.window)
   }
 
   var best: Pick? = none
@@ -65,27 +74,74 @@ fn next_pick(windows: [Windows], ways: [Way]) -> Pick? {
 
 // Places the events of the window that begins the lineup, and returns those that were still free.
 fn gather(events: [read Event], way: Way, lineup: [Size], edit is_placed: [Bool]) -> List<Size> {
+  proved require is_in_time_order(events),
+    starts_with_window(lineup, events, way),
+    is_placed.size == events.size
+  claim result == left_in_window(lineup, lineup[0], events, way, old is_placed)
   claim is_placed.size == old is_placed.size
   claim is_placed.count_of(true) == (old is_placed).count_of(true) + result.size
   claim every position in 0..is_placed.size {
     Int(is_placed[position]) == Int((old is_placed)[position]) + result.count_of(position)
   }
 
-  claim every position in result { position < events.size }
+  claim are_ascending(result, events.size)
   claim every a in result {
     every b in result { may_share(events[a], events[b], way) }
   }
 
   opener = events[lineup[0]]
   var members = List<Size>()
-  for position in lineup {
-    if not is_in_window(events[position], opener, way) { break }
+  for at, position in lineup {
+    invariant members == left_in_window(lineup[..at], lineup[0], events, way, old is_placed)
+    invariant every earlier in 0..at { may_share(opener, events[lineup[earlier]], way) }
+    invariant is_placed.size == events.size and are_ascending(members, events.size)
+    invariant every member in members {
+      lineup[..at].has(member) and is_in_window(events[member], opener, way)
+    }
+
+    invariant is_placed.count_of(true) == (old is_placed).count_of(true) + members.size
+    invariant every other in 0..is_placed.size {
+      Int(is_placed[other]) == Int((old is_placed)[other]) + members.count_of(other)
+    }
+
+    if not is_in_window(events[position], opener, way) {
+      proof window_ends(lineup, at, events, way, old is_placed)
+      break
+    }
+
+    prove may_share(opener, events[position], way)
+    prove every member in members { member < position }
     if is_placed[position] { continue }
     is_placed[position] = true
     members.push(position)
   }
 
   members
+}
+
+// Takes the events out of each way's windows.
+fn remove_all(edit windows: [Windows], positions: [Size]) {
+  proved require positions.all_distinct(position => position)
+  proved require every of_way in windows {
+    every position in positions { of_way.is_removed.get(position) == false }
+  }
+
+  claim windows.size == old windows.size
+  claim every way, of_way in windows { has_lost(of_way, (old windows)[way], positions) }
+
+  for way in 0..windows.size {
+    invariant windows.size == old windows.size
+    invariant every done in 0..way { has_lost(windows[done], (old windows)[done], positions) }
+    invariant every later in way..windows.size { identical(windows[later], (old windows)[later]) }
+
+    edit of_way = windows[way]
+    spec before = of_way
+    for at, position in positions {
+      invariant has_lost(of_way, before, positions[..at])
+
+      of_way.remove(position)
+    }
+  }
 }
 
 fn is_in_window(event: Event, opener: Event, way: Way) -> Bool {
@@ -104,7 +160,7 @@ pub spec fn times_bundled(bundles: [Bundle], position: Int) -> Int {
 
 // A bundle is one event, or a group that its way allows.
 pub spec fn is_allowed(bundle: Bundle, events: [read Event], ways: [Way]) -> Bool {
-  (every position in bundle.members { position < events.size })
+  are_ascending(bundle.members, events.size)
     and if bundle.way is some(way) {
       way < ways.size and bundle.members.size >= ways[way].min_size and every a in bundle.members {
         every b in bundle.members { may_share(events[a], events[b], ways[way]) }

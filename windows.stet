@@ -4,8 +4,10 @@
 // after it. Any group that can't be made larger is what's left of its oldest member's window, so
 // it's enough to keep a count for each window. Events are named by their positions in one list,
 // which is oldest first.
-import ./digests { Event, Way }
-import ./scoreboard { Scoreboard, Standing }
+import ./digests { Event, Span, Way, may_share }
+import ./scoreboard { Scoreboard, Standing, passes }
+
+part proofs/windows
 
 // The window that the event at `start` opens, which has `size` events left.
 pub data Window { start: Size, size: Int }
@@ -19,50 +21,201 @@ pub type Windows {
   // For each slot, this is the first slot whose window reaches it.
   first_reaching: List<Size>,
   sizes: Scoreboard,
+
+  pub readonly events: ProofOnly<List<Event>>,
+  pub readonly way: ProofOnly<Way>,
+  pub readonly is_removed: ProofOnly<List<Bool>>,
 }
+  claim @slot_of.size == @events.size and @is_removed.size == @events.size
+  claim @first_reaching.size == @lineup.size and @sizes.slot_count() >= @lineup.size
+  claim are_inverse(@lineup, @slot_of)
+  claim is_laid_out(@lineup, @first_reaching, @events, @way)
+  claim has_all_groups(@lineup, @events, @way)
+  claim is_scored(@sizes, @lineup, @first_reaching, @is_removed)
 
 pub fn Windows.new(events: [read Event], way: Way) -> Windows {
+  proved require is_in_time_order(events)
+  claim identical(result.events, events) and identical(result.way, way)
+  claim every is_removed in result.is_removed { not is_removed }
+
   var lineup = List<Size>(), first_reaching = List<Size>(), sizes = List<Standing>()
-  for _, alike in by_shared_values(events, way) {
+  runs = by_shared_values(events, way)
+  for values, alike in runs {
+    invariant is_laid_out(lineup, first_reaching, events, way)
+    invariant are_full_sizes(sizes, lineup, first_reaching)
+    invariant every position in lineup { position < events.size }
+    invariant every key, run in runs {
+      every position in run {
+        lineup.has(position) == (run.size >= way.min_size and not _rest.has(key))
+      }
+    }
+
     if alike.size < way.min_size { continue }
-    first_slot = lineup.size
-    var first = 0, end = 0
-    for at, position in alike {
-      time = events[position].at
-      while time - events[alike[first]].at > way.span { first += 1 }
-      while end < alike.size and events[alike[end]].at - time <= way.span { end += 1 }
-      lineup.push(position)
-      first_reaching.push(first_slot + first)
-      sizes.push(Standing { score: end - at, rank: position })
+    prove is_run(alike, values, events, way)
+    prove every position in lineup { not alike.has(position) }
+    spec old_lineup = lineup
+    spec old_reaching = first_reaching
+    spec old_sizes = sizes
+    measure_run(events, way.span, alike, edit first_reaching, edit sizes)
+    lineup.extend(alike)
+    proof run_is_laid_out(old_lineup, old_reaching, first_reaching, alike, values, events, way)
+    proof run_has_full_sizes(
+      old_lineup, old_reaching, first_reaching, old_sizes, sizes, alike, events, way.span,
+    )
+    prove every key, run in runs {
+      every position in run { alike.has(position) == (key == values) }
+    } by {
+      runs_are_apart(runs, values, events, way)
     }
   }
 
-  var slot_of = List<Size?>.filled(events.size, none)
-  for slot, position in lineup { slot_of[position] = slot }
-  Windows { lineup, slot_of, first_reaching, sizes: Scoreboard.new(sizes) }
+  proof all_groups_are_in(lineup, runs, events, way)
+  proof slots_differ(lineup, first_reaching, events, way)
+  slot_of = slots_by_position(lineup, events.size)
+  scoreboard = Scoreboard.new(sizes)
+  spec none_removed = events.map(_ => false)
+  proof first_scores(scoreboard, sizes, lineup, first_reaching, none_removed)
+  Windows {
+    lineup,
+    slot_of,
+    first_reaching,
+    sizes: scoreboard,
+    events: proof_only(events),
+    way: proof_only(way),
+    is_removed: proof_only(none_removed),
+  }
 }
 
 // Returns the window with the most events left. Of several, it's the one that starts first.
 pub fn Windows.largest(self) -> Window? {
+  claim never panics
+  claim if result is some(window) { @is_open(window) }
+
+  // No group of the events that are left is larger, or as large with an earlier member.
+  claim every rival: Rival {
+    if is_free_group(rival.members, @events, @way, @is_removed) {
+      result is some(window) and every position in rival.members {
+        not passes(rival.members.size, position, window.size, window.start)
+      }
+    }
+  }
+
+  proof groups_fit_windows(self)
   leader = try @sizes.leader()
   Window { start: leader.rank, size: leader.score }
 }
 
 // Returns the window's events, even those that have been removed, and then the rest of the lineup.
 pub fn Windows.lineup_from(self, window: Window) -> [Size] {
+  proved require @is_open(window)
+  claim never panics
+  claim starts_with_window(result, @events, @way) and result[0] == window.start
+  claim window.size == left_in_window(result, window.start, @events, @way, @is_removed).size
+
   slot = @slot_of[window.start] else panic("only an event with a slot opens a window")
+  proof window_is_counted(@lineup, @first_reaching, @events, @way, @is_removed, slot)
   @lineup[slot..]
 }
 
-// Closes an event's window, and takes the event out of all the others. Call it once for an event.
+// Closes an event's window, and takes the event out of all the others.
 pub fn Windows.remove(edit self, position: Size) {
-  slot = @slot_of[position] else return
-  @sizes.retire(slot, lower_from: @first_reaching[slot])
+  proved require position < @is_removed.size and not @is_removed[position]
+  claim never panics
+  claim identical(@events, old @events) and identical(@way, old @way)
+  claim @is_removed == (old @is_removed).with_item_at(position, true)
+
+  spec is_removed = @is_removed.with_item_at(position, true)
+  if @slot_of[position] is some(slot) { @sizes.retire(slot, lower_from: @first_reaching[slot]) }
+
+  proof removal_is_counted(@lineup, @slot_of, @first_reaching, @is_removed, position)
+  @is_removed = proof_only(is_removed)
+}
+
+// Adds a slot's first reaching slot, and its window's size, for each of a run of alike events.
+fn measure_run(
+  events: [read Event],
+  span: Span,
+  alike: [Size],
+  edit first_reaching: List<Size>,
+  edit sizes: List<Standing>,
+) {
+  proved require is_in_time_order(events), are_ascending(alike, events.size)
+  claim (old first_reaching).is_prefix_of(first_reaching)
+    and first_reaching.size == old first_reaching.size + alike.size
+  claim (old sizes).is_prefix_of(sizes) and sizes.size == old sizes.size + alike.size
+  claim every at in 0..alike.size {
+    is_first_reaching(
+      first_reaching[old first_reaching.size + at] - old first_reaching.size,
+      at,
+      alike,
+      events,
+      span,
+    )
+  }
+
+  claim every at in 0..alike.size {
+    is_full_size(sizes[old sizes.size + at], at, alike, events, span)
+  }
+
+  first_slot = first_reaching.size
+  var first = 0, end = 0
+  for at, position in alike {
+    invariant (old first_reaching).is_prefix_of(first_reaching)
+      and first_reaching.size == first_slot + at
+    invariant (old sizes).is_prefix_of(sizes) and sizes.size == old sizes.size + at
+    invariant every done in 0..at {
+      is_first_reaching(first_reaching[first_slot + done] - first_slot, done, alike, events, span)
+    }
+
+    invariant every done in 0..at {
+      is_full_size(sizes[old sizes.size + done], done, alike, events, span)
+    }
+
+    invariant 0 <= first <= at <= end <= alike.size
+    invariant first == 0 or at == alike.size or not reaches(first - 1, at, alike, events, span)
+    invariant end == 0 or at == alike.size or reaches(at, end - 1, alike, events, span)
+
+    time = events[position].at
+    while time - events[alike[first]].at > span {
+      invariant 0 <= first <= at and (first == 0 or not reaches(first - 1, at, alike, events, span))
+
+      first += 1
+    }
+
+    while end < alike.size and events[alike[end]].at - time <= span {
+      invariant at <= end <= alike.size and (end == 0 or reaches(at, end - 1, alike, events, span))
+
+      end += 1
+    }
+
+    prove is_first_reaching(first, at, alike, events, span)
+    first_reaching.push(first_slot + first)
+    sizes.push(Standing { score: end - at, rank: position })
+  }
+}
+
+fn slots_by_position(lineup: [Size], event_count: Size) -> List<Size?> {
+  proved require lineup.all_distinct(position => position),
+    every position in lineup { position < event_count }
+  claim result.size == event_count and are_inverse(lineup, result)
+
+  var slot_of = List<Size?>.filled(event_count, none)
+  for slot, position in lineup {
+    invariant slot_of.size == event_count and are_inverse(lineup[..slot], slot_of)
+
+    slot_of[position] = slot
+  }
+
+  slot_of
 }
 
 fn by_shared_values(events: [read Event], way: Way) -> Map<List<Str>, List<Size>> {
+  claim are_runs(result, events, way, events.size)
+
   var positions = Map<List<Str>, List<Size>>()
   for position, event in events {
+    invariant are_runs(positions, events, way, position)
+
     if event.is_urgent { continue }
     values = shared_values(event, way) else continue
     positions.get_or_insert(values, []).push(position)
@@ -73,7 +226,84 @@ fn by_shared_values(events: [read Event], way: Way) -> Map<List<Str>, List<Size>
 
 // Returns none if the event lacks one of the way's traits.
 fn shared_values(event: Event, way: Way) -> List<Str>? {
+  claim (result is not none) == every name in way.shared { event.traits.has(name) }
+  claim if result is some(values) { values == values_of(event, way) }
+
   var values = List<Str>()
   for name in way.shared { values.push(try event.traits.get(name)) }
   values
+}
+
+// The claims above are written in these terms.
+
+// Any events at all, for a claim about every group that could be made.
+pub spec data Rival { members: List<Int> }
+
+pub spec fn is_in_time_order(events: [Event]) -> Bool {
+  every later in 0..events.size {
+    every earlier in 0..later { events[earlier].at <= events[later].at }
+  }
+}
+
+// Whether these are positions below `limit`, in order and with none twice.
+pub spec fn are_ascending(positions: [Int], limit: Int) -> Bool {
+  every later, position in positions {
+    0 <= position < limit and every earlier in 0..later { positions[earlier] < position }
+  }
+}
+
+// Whether a way allows these events as a group.
+pub spec fn is_group(members: [Int], events: [Event], way: Way) -> Bool {
+  members.size >= way.min_size
+    and members.all_distinct(position => position)
+    and (every position in members { 0 <= position < events.size })
+    and every a in members {
+      every b in members { may_share(events[a], events[b], way) }
+    }
+}
+
+pub spec fn is_free_group(members: [Int], events: [Event], way: Way, is_removed: [Bool]) -> Bool {
+  is_group(members, events, way) and every position in members { is_removed.get(position) == false }
+}
+
+// Whether a window's opener is still there, and it has that size now.
+pub spec fn Windows.is_open(self, window: Window) -> Bool {
+  window.start < @slot_of.size
+    and @is_removed.get(window.start) == false
+    and @slot_of[window.start] is some(slot)
+    and @sizes.rank(slot) == window.start
+    and @sizes.score(slot) == window.size
+}
+
+// Whether the events that may share a group with the first all come before the others, in order.
+pub spec fn starts_with_window(lineup: [Int], events: [Event], way: Way) -> Bool {
+  lineup.size > 0
+    and (every position in lineup { 0 <= position < events.size })
+    and may_share(events[lineup[0]], events[lineup[0]], way)
+    and every later in 0..lineup.size {
+      if may_share(events[lineup[0]], events[lineup[later]], way) {
+        every earlier in 0..later {
+          lineup[earlier] < lineup[later]
+            and may_share(events[lineup[0]], events[lineup[earlier]], way)
+        }
+      }
+    }
+}
+
+// The events in a lineup that may share a group with the opener, and haven't been removed.
+pub spec fn left_in_window(
+  lineup: [Int],
+  opener: Int,
+  events: [Event],
+  way: Way,
+  is_removed: [Bool],
+) -> [Int] {
+  lineup.filter(position => is_left(position, opener, events, way, is_removed))
+}
+
+spec fn is_left(position: Int, opener: Int, events: [Event], way: Way, is_removed: [Bool]) -> Bool {
+  0 <= position < events.size
+    and 0 <= opener < events.size
+    and is_removed.get(position) == false
+    and may_share(events[opener], events[position], way)
 }
