@@ -5,7 +5,8 @@ pub module
 import json { Json }
 import ./grouping { Bundle }
 import ./representatives { choose }
-import ./windows { is_in_time_order }
+
+part proofs/digests
 
 // Something that happened. Its traits are what it may have in common with others, such as
 // "actor" = "Ann". Ids, and traits' names and values, are compared exactly as they're spelled.
@@ -104,6 +105,14 @@ pub fn fold(
     }
   }
 
+  // It lists its members newest first, and its times are those of the two at the ends.
+  claim if succeeds {
+    every entry in result { entry.is_seen or is_dated(entry, events) }
+  }
+
+  // The entries come newest first too.
+  claim if succeeds { is_newest_first(result) }
+
   check_ids(events)
   fresh = unseen(events, seen)
   timeline = oldest_first(fresh)
@@ -114,17 +123,22 @@ pub fn fold(
     times_listed(seen, event.id) > 0 or any other in timeline { identical(other, event) }
   }
 
-  prove every entry in made { is_eligible(entry, events, ways) }
-  prove every entry in made { is_represented(entry, events, max_representatives) }
+  prove is_part_of(timeline, events)
+  prove every entry in made {
+    is_eligible(entry, events, ways)
+      and is_represented(entry, events, max_representatives)
+      and is_dated(entry, events)
+  } by {
+    other_events_change_nothing(entry, timeline, events, ways, max_representatives)
+  }
+
   prove every id: Text {
     timeline.any(event => event.id == id) or times_listed(made, id) == 0
   }
 
   prove urgent_stand_alone(made, events)
 
-  var entries = made + kept
-  entries.sort_with(is_newer)
-  entries
+  newest_first(made + kept)
 }
 
 // Entries name their members by id, so two events with one id couldn't be told apart.
@@ -205,14 +219,15 @@ fn entry_sizes(seen: [Entry]) -> Map<Str, Size> fails Problem {
 
 // The id settles a tie, so that the order in which the events were given makes no difference.
 fn oldest_first(take timeline: List<read Event>) -> List<read Event> {
-  claim is_permutation(result, timeline) and is_in_time_order(result)
+  proved require timeline.all_distinct(event => event.id)
+  claim is_permutation(result, timeline) and is_timeline(result)
 
   timeline.sort_with((a, b) => (a.at, a.id[..]) < (b.at, b.id[..]))
   timeline
 }
 
 fn new_entries(timeline: [read Event], ways: [Way], limit: RepresentativeLimit) -> List<Entry> {
-  proved require timeline.all_distinct(event => event.id), is_in_time_order(timeline)
+  proved require is_timeline(timeline)
   claim every event in timeline { times_listed(result, event.id) == 1 }
   claim every entry in result {
     every id in entry.members {
@@ -222,6 +237,7 @@ fn new_entries(timeline: [read Event], ways: [Way], limit: RepresentativeLimit) 
 
   claim every entry in result { not entry.is_seen and is_eligible(entry, timeline, ways) }
   claim every entry in result { is_represented(entry, timeline, limit) }
+  claim every entry in result { is_dated(entry, timeline) }
 
   grouping.bundle_all(timeline, ways).map(bundle => entry_of(bundle, timeline, ways, limit))
 }
@@ -232,8 +248,7 @@ fn entry_of(
   ways: [Way],
   limit: RepresentativeLimit,
 ) -> Entry {
-  proved require timeline.all_distinct(event => event.id),
-    grouping.is_allowed(bundle, timeline, ways)
+  proved require is_timeline(timeline), grouping.is_allowed(bundle, timeline, ways)
   claim every position, event in timeline {
     result.members.count_of(event.id) == bundle.members.count_of(position)
   }
@@ -244,12 +259,13 @@ fn entry_of(
 
   claim not result.is_seen and is_eligible(result, timeline, ways)
   claim is_represented(result, timeline, limit)
+  claim is_dated(result, timeline)
 
-  newest_first = bundle.members.reversed()
-  newest = timeline[newest_first[0]]
+  positions = bundle.members.reversed()
+  newest = timeline[positions[0]]
   Entry {
-    members: newest_first.map(position => timeline[position].id),
-    representatives: choose(timeline, newest_first, limit),
+    members: positions.map(position => timeline[position].id),
+    representatives: choose(timeline, positions, limit),
     group: bundle.way.map(way => group_of(newest, ways[way])),
     earliest: timeline[bundle.members[0]].at,
     latest: newest.at,
@@ -265,6 +281,13 @@ fn group_of(member: Event, way: Way) -> Group {
   }
 
   Group { way: way.name, shared }
+}
+
+fn newest_first(take entries: List<Entry>) -> List<Entry> {
+  claim is_permutation(result, entries) and is_newest_first(result)
+
+  entries.sort_with(is_newer)
+  entries
 }
 
 fn is_newer(a: Entry, b: Entry) -> Bool {
@@ -326,10 +349,44 @@ pub spec fn describes(group: Group, way: Way, member: Event) -> Bool {
 }
 
 pub spec fn is_represented(entry: Entry, events: [Event], limit: Int) -> Bool {
+  opaque
   entry.representatives.size <= limit
     and entry.representatives.all_distinct(event => event.id)
     and entry.representatives[0].id == entry.members[0]
     and every shown in entry.representatives {
       entry.members.has(shown.id) and any event in events { identical(event, shown) }
     }
+}
+
+// Whether one event counts as older than another. The id settles a tie.
+pub spec fn is_before(at: Moment, id: Str, other_at: Moment, other_id: Str) -> Bool {
+  at < other_at or (at == other_at and id < other_id)
+}
+
+// Whether an entry's members are newest first, from its `latest` time down to its `earliest`.
+pub spec fn is_dated(entry: Entry, events: [Event]) -> Bool {
+  opaque
+  every at, id in entry.members {
+    every event in events {
+      if event.id == id {
+        entry.earliest <= event.at <= entry.latest
+          and (at > 0 or event.at == entry.latest)
+          and (at < entry.members.size - 1 or event.at == entry.earliest)
+          and every newer in events {
+            if at > 0 and newer.id == entry.members[at - 1] {
+              is_before(event.at, event.id, newer.at, newer.id)
+            }
+          }
+      }
+    }
+  }
+}
+
+pub spec fn is_newest_first(entries: [Entry]) -> Bool {
+  opaque
+  every later, older in entries {
+    every newer in entries[..later] {
+      not is_before(newer.latest, newer.members[0], older.latest, older.members[0])
+    }
+  }
 }
