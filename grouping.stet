@@ -2,7 +2,8 @@
 // oldest first.
 import ./digests { Event, Way, may_share }
 import ./windows {
-  Window, Windows, are_ascending, is_in_time_order, left_in_window, starts_with_window,
+  Rival, Window, Windows, are_ascending, is_free_group, is_group, is_in_time_order, left_in_window,
+  starts_with_window,
 }
 
 part proofs/grouping
@@ -18,6 +19,7 @@ pub fn bundle_all(events: [read Event], ways: [Way]) -> List<Bundle> {
   proved require is_in_time_order(events)
   claim every position in 0..events.size { times_bundled(result, position) == 1 }
   claim every bundle in result { is_allowed(bundle, events, ways) }
+  claim is_greedy(result, events, ways)
 
   var windows = ways.map(way => Windows.new(events, way))
   var bundles = List<Bundle>(), is_placed = List.filled(events.size, false)
@@ -31,38 +33,62 @@ pub fn bundle_all(events: [read Event], ways: [Way]) -> List<Bundle> {
 
     invariant is_placed.size == events.size and are_up_to_date(windows, events, ways, is_placed)
     invariant every bundle in bundles { is_allowed(bundle, events, ways) }
+    invariant is_greedy_so_far(bundles, events, ways, is_placed)
 
+    spec was_placed = is_placed
+    proof pick_is_best(pick, windows, events, ways, is_placed)
     lineup = windows[pick.way].lineup_from(pick.window)
     members = gather(events, ways[pick.way], lineup, edit is_placed)
     prove members.size == pick.window.size
     remove_all(edit windows, members)
     prove are_up_to_date(windows, events, ways, is_placed)
     prove is_allowed(Bundle { way: pick.way, members }, events, ways)
+    prove members[0] == pick.window.start
+    proof best_keeps_greedy(
+      bundles,
+      Bundle { way: pick.way, members },
+      pick,
+      events,
+      ways,
+      was_placed,
+      is_placed,
+    )
     bundles.push(Bundle { way: pick.way, members })
   }
 
+  proof no_group_is_left(bundles, windows, events, ways, is_placed)
+  spec groups = bundles
   for position in 0..events.size {
     invariant every other in 0..events.size {
       times_bundled(bundles, other) == Int(is_placed[other] or other < position)
     }
 
+    invariant groups.is_prefix_of(bundles)
+
     if not is_placed[position] { bundles.push(Bundle { way: none, members: [position] }) }
   }
 
+  proof singles_keep_greedy(groups, bundles, events, ways)
   bundles
 }
 
 // A later way has to offer a larger group to displace an earlier one's.
 fn next_pick(windows: [Windows], ways: [Way]) -> Pick? {
-  proved require windows.size == ways.size
+  proved require windows.size == ways.size,
+    every way, of_way in windows { identical(of_way.way, ways[way]) }
   claim if result is some(pick) {
     pick.way < ways.size
       and pick.window.size >= ways[pick.way].min_size
       and windows[pick.way].is_open(pick.window)
   }
 
+  claim every way, of_way in windows { outdoes_all(result, way, of_way) }
+
   var best: Pick? = none
   for way, of_way in windows {
+    invariant if best is some(pick) { pick.way < way }
+    invariant every earlier in 0..way { outdoes_all(best, earlier, windows[earlier]) }
+
     window = of_way.largest() else continue
     if window.size < ways[way].min_size { continue }
     if best is some(rival) and rival.window.size >= window.size { continue }
@@ -168,4 +194,30 @@ pub spec fn is_allowed(bundle: Bundle, events: [read Event], ways: [Way]) -> Boo
     } else {
       bundle.members.size == 1
     }
+}
+
+// Whether each group that a way allows has a member in a bundle that was rightly taken first.
+pub spec fn is_greedy(bundles: [Bundle], events: [Event], ways: [Way]) -> Bool {
+  opaque
+  every rival: Rival {
+    every preference, way in ways {
+      if is_group(rival.members, events, way) {
+        any bundle in bundles { displaces(bundle, rival.members, preference) }
+      }
+    }
+  }
+}
+
+pub spec fn displaces(bundle: Bundle, rival: [Int], preference: Int) -> Bool {
+  bundle.way is some(way)
+    and bundle.members.size > 0
+    and outdoes(bundle.members.size, way, bundle.members[0], rival, preference)
+    and any position in rival { bundle.members.has(position) }
+}
+
+// Whether a group of this size, way and first member is as good as the rival, or better.
+pub spec fn outdoes(size: Int, way: Int, first: Int, rival: [Int], preference: Int) -> Bool {
+  if size != rival.size { return size > rival.size }
+  if way != preference { return way < preference }
+  every position in rival { first <= position }
 }
