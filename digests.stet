@@ -5,6 +5,7 @@ pub module
 import json { Json }
 import ./grouping { Bundle }
 import ./representatives { choose }
+import ./windows { Rival }
 
 part proofs/digests
 
@@ -98,7 +99,30 @@ pub fn fold(
     }
   }
 
-  // Its representatives are copies of a few of its own members, each shown once.
+  // The largest group is taken first: any group that could have been made has a member in a new
+  // entry that's at least as good. That entry may be the group itself.
+  claim if succeeds {
+    every rival: List<Event> {
+      every preference, way in ways {
+        if is_possible_group(rival, way, events) and are_unseen(rival, seen) {
+          any entry in result { prevails(entry, rival, preference, events, ways) }
+        }
+      }
+    }
+  }
+
+  // Events that could be a group are never all left to stand alone.
+  claim if succeeds {
+    every rival: List<Event> {
+      every way in ways {
+        if is_possible_group(rival, way, events) and are_unseen(rival, seen) {
+          not are_all_single(rival, result)
+        }
+      }
+    }
+  }
+
+  // A new entry's representatives are copies of a few of its own members, each shown once.
   claim if succeeds {
     every entry in result {
       entry.is_seen or is_represented(entry, events, max_representatives)
@@ -138,7 +162,11 @@ pub fn fold(
 
   prove urgent_stand_alone(made, events)
 
-  newest_first(made + kept)
+  spec new = made
+  entries = newest_first(made + kept)
+  prove every event in events { times_listed(entries, event.id) == 1 }
+  proof unseen_groups_are_outdone(entries, new, timeline, events, ways, seen)
+  entries
 }
 
 // Entries name their members by id, so two events with one id couldn't be told apart.
@@ -238,8 +266,12 @@ fn new_entries(timeline: [read Event], ways: [Way], limit: RepresentativeLimit) 
   claim every entry in result { not entry.is_seen and is_eligible(entry, timeline, ways) }
   claim every entry in result { is_represented(entry, timeline, limit) }
   claim every entry in result { is_dated(entry, timeline) }
+  claim outdo_all_groups(result, timeline, ways)
 
-  grouping.bundle_all(timeline, ways).map(bundle => entry_of(bundle, timeline, ways, limit))
+  bundles = grouping.bundle_all(timeline, ways)
+  entries = bundles.map(bundle => entry_of(bundle, timeline, ways, limit))
+  proof greedy_entries(entries, bundles, timeline, ways)
+  entries
 }
 
 fn entry_of(
@@ -260,6 +292,7 @@ fn entry_of(
   claim not result.is_seen and is_eligible(result, timeline, ways)
   claim is_represented(result, timeline, limit)
   claim is_dated(result, timeline)
+  claim stands_for(result, bundle, timeline, ways)
 
   positions = bundle.members.reversed()
   newest = timeline[positions[0]]
@@ -346,6 +379,61 @@ pub spec fn describes(group: Group, way: Way, member: Event) -> Bool {
   group.way == way.name
     and (every name in way.shared { group.shared.get(name) == member.traits.get(name) })
     and every name: Text { group.shared.has(name) == way.shared.has(name) }
+}
+
+// Whether a way would allow these, out of all the events, as a group.
+pub spec fn is_possible_group(members: [Event], way: Way, events: [Event]) -> Bool {
+  opaque
+  members.size >= way.min_size
+    and members.all_distinct(member => member.id)
+    and is_part_of(members, events)
+    and every a in members {
+      every b in members { may_share(a, b, way) }
+    }
+}
+
+pub spec fn is_part_of(part: [Event], events: [Event]) -> Bool {
+  every member in part {
+    any event in events { identical(event, member) }
+  }
+}
+
+pub spec fn are_unseen(events: [Event], seen: [Entry]) -> Bool {
+  every event in events { times_listed(seen, event.id) == 0 }
+}
+
+pub spec fn are_all_single(events: [Event], entries: [Entry]) -> Bool {
+  opaque
+  every event in events {
+    any entry in entries { entry.group is none and entry.members.has(event.id) }
+  }
+}
+
+// Whether a new group has one of a rival's members, and had as good a right to it. `preference` is
+// the position of the rival's way.
+pub spec fn prevails(
+  entry: Entry,
+  rival: [Event],
+  preference: Int,
+  events: [Event],
+  ways: [Way],
+) -> Bool {
+  opaque
+  not entry.is_seen
+    and (any member in rival { entry.members.has(member.id) })
+    and any chosen, way in ways {
+      is_grouped_by(entry, way, events) and ranks_as_high(entry, chosen, rival, preference)
+    }
+}
+
+// The larger group ranks higher, then the one whose way comes first, then the one that starts
+// first.
+pub spec fn ranks_as_high(entry: Entry, chosen: Int, rival: [Event], preference: Int) -> Bool {
+  if entry.members.size != rival.size { return entry.members.size > rival.size }
+  if chosen != preference { return chosen < preference }
+  every member in rival {
+    not is_before(member.at, member.id, entry.earliest, entry.members[entry.members.size - 1])
+  }
 }
 
 pub spec fn is_represented(entry: Entry, events: [Event], limit: Int) -> Bool {

@@ -9,12 +9,6 @@ spec fn is_timeline(events: [Event]) -> Bool {
   }
 }
 
-spec fn is_part_of(part: [Event], events: [Event]) -> Bool {
-  every member in part {
-    any event in events { identical(event, member) }
-  }
-}
-
 // Ids are unique, so what's true of an entry among some of the events is true among them all.
 proof fn other_events_change_nothing(
   entry: Entry,
@@ -38,6 +32,221 @@ proof fn other_events_change_nothing(
   prove every event in events {
     if entry.members.has(event.id) {
       any other in timeline { identical(other, event) }
+    }
+  }
+}
+
+spec fn stands_for(entry: Entry, bundle: Bundle, timeline: [Event], ways: [Way]) -> Bool {
+  opaque
+  not entry.is_seen
+    and entry.members.size == bundle.members.size
+    and (every position in bundle.members {
+      position < timeline.size and entry.members.has(timeline[position].id)
+    })
+    and entry.earliest == timeline[bundle.members[0]].at
+    and entry.members[entry.members.size - 1] == timeline[bundle.members[0]].id
+    and if bundle.way is some(way) {
+      way < ways.size and is_grouped_by(entry, ways[way], timeline)
+    }
+}
+
+spec fn outdo_all_groups(entries: [Entry], timeline: [Event], ways: [Way]) -> Bool {
+  opaque
+  every rival: List<Event> {
+    every preference, way in ways {
+      if is_possible_group(rival, way, timeline) {
+        any entry in entries { prevails(entry, rival, preference, timeline, ways) }
+      }
+    }
+  }
+}
+
+spec fn are_at(members: [Event], positions: [Int], timeline: [Event]) -> Bool {
+  positions.size == members.size and every at, position in positions {
+    0 <= position < timeline.size and identical(timeline[position], members[at])
+  }
+}
+
+spec fn position_in(timeline: [Event], member: Event) -> Int {
+  claim if any event in timeline { identical(event, member) } {
+    0 <= result < timeline.size and identical(timeline[result], member)
+  }
+
+  timeline.find_where(event => identical(event, member)) else -1
+}
+
+proof fn positions_are_group(rival: [Event], positions: [Int], way: Way, timeline: [Event]) {
+  require is_possible_group(rival, way, timeline), are_at(rival, positions, timeline)
+  claim windows.is_group(positions, timeline, way)
+}
+
+proof fn displacer_prevails(
+  entry: Entry,
+  bundle: Bundle,
+  rival: [Event],
+  positions: [Int],
+  preference: Int,
+  timeline: [Event],
+  ways: [Way],
+) {
+  require is_timeline(timeline),
+    are_at(rival, positions, timeline),
+    stands_for(entry, bundle, timeline, ways)
+  require grouping.displaces(bundle, positions, preference)
+  claim prevails(entry, rival, preference, timeline, ways)
+
+  prove any member in rival { entry.members.has(member.id) }
+
+  if bundle.way is some(chosen) {
+    prove every at, member in rival {
+      if bundle.members[0] <= positions[at] {
+        not is_before(member.at, member.id, entry.earliest, entry.members[entry.members.size - 1])
+      }
+    }
+
+    prove ranks_as_high(entry, chosen, rival, preference)
+    prove is_grouped_by(entry, ways[chosen], timeline)
+  }
+}
+
+proof fn greedy_entries(entries: [Entry], bundles: [Bundle], timeline: [Event], ways: [Way]) {
+  require is_timeline(timeline), grouping.is_greedy(bundles, timeline, ways)
+  require entries.size == bundles.size,
+    every at, bundle in bundles { stands_for(entries[at], bundle, timeline, ways) }
+  claim outdo_all_groups(entries, timeline, ways)
+
+  prove every rival: List<Event> {
+    every preference, way in ways {
+      if is_possible_group(rival, way, timeline) {
+        any entry in entries { prevails(entry, rival, preference, timeline, ways) }
+      }
+    }
+  } by {
+    placed = Rival { members: rival.map(member => position_in(timeline, member)) }
+    prove is_part_of(rival, timeline)
+    prove are_at(rival, placed.members, timeline)
+    positions_are_group(rival, placed.members, way, timeline)
+    prove any bundle in bundles { grouping.displaces(bundle, placed.members, preference) }
+    prove every at, bundle in bundles {
+      if grouping.displaces(bundle, placed.members, preference) {
+        prevails(entries[at], rival, preference, timeline, ways)
+      }
+    } by {
+      displacer_prevails(entries[at], bundle, rival, placed.members, preference, timeline, ways)
+    }
+  }
+}
+
+proof fn prevails_among_all(
+  entry: Entry,
+  rival: [Event],
+  preference: Int,
+  timeline: [Event],
+  events: [Event],
+  ways: [Way],
+) {
+  require events.all_distinct(event => event.id), is_part_of(timeline, events)
+  require every id in entry.members {
+    any event in timeline { event.id == id }
+  }
+
+  require prevails(entry, rival, preference, timeline, ways)
+  claim prevails(entry, rival, preference, events, ways)
+
+  prove every event in events {
+    if entry.members.has(event.id) {
+      any other in timeline { identical(other, event) }
+    }
+  }
+
+  prove every way in ways {
+    if is_grouped_by(entry, way, timeline) { is_grouped_by(entry, way, events) }
+  }
+}
+
+proof fn listed_twice(entries: [Entry], first: Int, second: Int, id: Str) {
+  require 0 <= first < second < entries.size,
+    entries[first].members.has(id),
+    entries[second].members.has(id)
+  claim times_listed(entries, id) >= 2
+
+  prove times_listed(entries[..second], id) >= 1
+  prove times_listed(entries[second..], id) >= 1
+}
+
+// A member of a group is in no other entry.
+proof fn member_is_not_single(
+  entries: [Entry],
+  at: Int,
+  rival: [Event],
+  preference: Int,
+  events: [Event],
+  ways: [Way],
+) {
+  require 0 <= at < entries.size, prevails(entries[at], rival, preference, events, ways)
+  require every member in rival { times_listed(entries, member.id) == 1 }
+  claim not are_all_single(rival, entries)
+
+  prove entries[at].group is not none
+  prove every member in rival {
+    every other, entry in entries {
+      if entries[at].members.has(member.id) and entry.members.has(member.id) { other == at }
+    }
+  } by {
+    listed_twice(entries, min(at, other), max(at, other), member.id)
+  }
+}
+
+proof fn unseen_groups_are_outdone(
+  entries: [Entry],
+  made: [Entry],
+  timeline: [Event],
+  events: [Event],
+  ways: [Way],
+  seen: [Entry],
+) {
+  require outdo_all_groups(made, timeline, ways),
+    events.all_distinct(event => event.id),
+    is_part_of(timeline, events)
+  require every event in events {
+    times_listed(seen, event.id) > 0 or any other in timeline { identical(other, event) }
+  }
+
+  require every entry in made {
+    every id in entry.members {
+      any event in timeline { event.id == id }
+    }
+  }
+
+  require every entry in made {
+    any other in entries { identical(other, entry) }
+  }
+
+  require every event in events { times_listed(entries, event.id) == 1 }
+  claim every rival: List<Event> {
+    every preference, way in ways {
+      if is_possible_group(rival, way, events) and are_unseen(rival, seen) {
+        not are_all_single(rival, entries)
+          and any entry in entries { prevails(entry, rival, preference, events, ways) }
+      }
+    }
+  } by {
+    prove is_possible_group(rival, way, timeline)
+    prove any entry in made { prevails(entry, rival, preference, timeline, ways) }
+    prove every entry in made {
+      if prevails(entry, rival, preference, timeline, ways) {
+        prevails(entry, rival, preference, events, ways)
+      }
+    } by {
+      prevails_among_all(entry, rival, preference, timeline, events, ways)
+    }
+
+    prove any entry in entries { prevails(entry, rival, preference, events, ways) }
+    prove every member in rival { times_listed(entries, member.id) == 1 }
+    prove every at, entry in entries {
+      if prevails(entry, rival, preference, events, ways) { not are_all_single(rival, entries) }
+    } by {
+      member_is_not_single(entries, at, rival, preference, events, ways)
     }
   }
 }
