@@ -65,6 +65,7 @@ pub fn fold(
   max_representatives: RepresentativeLimit = 3,
 ) -> List<Entry> fails Problem {
   claim terminates
+  claim never panics
 
   // A call is only refused if its input leaves no way to keep the rules below.
   claim succeeds == (events.all_distinct(event => event.id) and can_keep(seen, events))
