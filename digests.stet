@@ -70,6 +70,9 @@ pub fn fold(
   // A call is only refused if its input leaves no way to keep the rules below.
   claim succeeds == (events.all_distinct(event => event.id) and can_keep(seen, events))
 
+  // The problem that's reported is true of the event that it names.
+  claim if fails problem { is_true_of(problem, events, seen) }
+
   // Every event is in exactly one entry, and no member is made up.
   claim if succeeds {
     every event in events { times_listed(result, event.id) == 1 }
@@ -173,6 +176,7 @@ pub fn fold(
 // Entries name their members by id, so two events with one id couldn't be told apart.
 fn check_ids(events: [Event]) fails Problem {
   claim succeeds == events.all_distinct(event => event.id)
+  claim if fails problem { problem is :repeated_event(id) and is_repeated(id, events) }
 
   var ids = Set<Str>()
   for at, event in events {
@@ -189,15 +193,16 @@ fn check_ids(events: [Event]) fails Problem {
 // keeping them would tell of an event twice, or hide an urgent one.
 fn unseen(events: [Event], seen: [Entry]) -> List<read Event> fails Problem {
   claim succeeds == can_keep(seen, events)
+  claim if fails problem { is_true_of(problem, events, seen) }
   claim if succeeds {
-    identical(result, events.filter(event => times_listed(seen, event.id) == 0))
+    are_same(result, events.filter(event => times_listed(seen, event.id) == 0))
   }
 
   sizes = entry_sizes(seen)
   var fresh = List<read Event>()
   for at, event in events {
     invariant urgent_stand_alone(seen, events[..at])
-    invariant identical(fresh, events[..at].filter(other => times_listed(seen, other.id) == 0))
+    invariant are_same(fresh, events[..at].filter(other => times_listed(seen, other.id) == 0))
 
     if sizes.get(event.id) is some(size) {
       if event.is_urgent and size > 1 { fail :urgent_in_seen_group(event.id) }
@@ -212,6 +217,10 @@ fn unseen(events: [Event], seen: [Entry]) -> List<read Event> fails Problem {
 // Returns the size of the entry that each member is in.
 fn entry_sizes(seen: [Entry]) -> Map<Str, Size> fails Problem {
   claim succeeds == every id: Text { times_listed(seen, id) <= 1 }
+  claim if fails problem {
+    problem is :repeated_seen_member(id) and times_listed(seen, id) > 1
+  }
+
   claim if succeeds {
     every id: Text { times_listed(seen, id) == Int(result.has(id)) }
   }
@@ -357,6 +366,21 @@ pub spec fn can_keep(seen: [Entry], events: [Event]) -> Bool {
   urgent_stand_alone(seen, events) and every id: Text { times_listed(seen, id) <= 1 }
 }
 
+pub spec fn is_true_of(problem: Problem, events: [Event], seen: [Entry]) -> Bool {
+  match problem {
+    :repeated_event(id) => is_repeated(id, events)
+    :repeated_seen_member(id) => times_listed(seen, id) > 1
+    :urgent_in_seen_group(id) => (any event in events { event.id == id and event.is_urgent })
+      and any entry in seen { entry.members.has(id) and entry.members.size > 1 }
+  }
+}
+
+pub spec fn is_repeated(id: Str, events: [Event]) -> Bool {
+  any later, event in events {
+    event.id == id and any earlier in 0..later { events[earlier].id == id }
+  }
+}
+
 // Whether an entry is one event, or a group that some way allows.
 pub spec fn is_eligible(entry: Entry, events: [Event], ways: [Way]) -> Bool {
   if entry.group is none { return entry.members.size == 1 }
@@ -479,3 +503,7 @@ pub spec fn is_newest_first(entries: [Entry]) -> Bool {
     }
   }
 }
+
+// `stet test --coverage` runs claims, and gets `identical` wrong if just one of its lists holds
+// borrows. Passing them both through here avoids that.
+spec fn are_same(a: [Event], b: [Event]) -> Bool { identical(a, b) }

@@ -166,3 +166,13 @@ test "JSON for an entry with no members is refused" {
   saved = json.encode(fold(edits_by_ann([1]), []))
   expect json.try_decode<List<Entry>>(saved.replace(`"members":["1"]`, `"members":[]`)) is none
 }
+
+test "any entries read back from JSON" (entries: List<Entry>) {
+  expect json.decode<List<Entry>>(json.encode(entries)) == entries
+}
+
+test "entries at the first and last times that there are read back from JSON" {
+  at = Moment.checked_from_micros(each(-(1 << 59), 1 << 59)) else panic("out of range")
+  entries = fold([Event { id: "a", at }], [])
+  expect json.decode<List<Entry>>(json.encode(entries)) == entries
+}
