@@ -133,6 +133,13 @@ pub fn fold(
     }
   }
 
+  // They're its newest members, but for those whose traits match a newer one's.
+  claim if succeeds {
+    every entry in result {
+      entry.is_seen or shows_newest(entry, events, max_representatives)
+    }
+  }
+
   // It lists its members newest first, and its times are those of the two at the ends.
   claim if succeeds {
     every entry in result { entry.is_seen or is_dated(entry, events) }
@@ -155,6 +162,7 @@ pub fn fold(
   prove every entry in made {
     is_eligible(entry, events, ways)
       and is_represented(entry, events, max_representatives)
+      and shows_newest(entry, events, max_representatives)
       and is_dated(entry, events)
   } by {
     other_events_change_nothing(entry, timeline, events, ways, max_representatives)
@@ -275,6 +283,7 @@ fn new_entries(timeline: [read Event], ways: [Way], limit: RepresentativeLimit) 
 
   claim every entry in result { not entry.is_seen and is_eligible(entry, timeline, ways) }
   claim every entry in result { is_represented(entry, timeline, limit) }
+  claim every entry in result { shows_newest(entry, timeline, limit) }
   claim every entry in result { is_dated(entry, timeline) }
   claim outdo_all_groups(result, timeline, ways)
 
@@ -301,6 +310,7 @@ fn entry_of(
 
   claim not result.is_seen and is_eligible(result, timeline, ways)
   claim is_represented(result, timeline, limit)
+  claim shows_newest(result, timeline, limit)
   claim is_dated(result, timeline)
   claim stands_for(result, bundle, timeline, ways)
 
@@ -471,6 +481,32 @@ pub spec fn is_represented(entry: Entry, events: [Event], limit: Int) -> Bool {
     }
 }
 
+pub spec fn shows_newest(entry: Entry, events: [Event], limit: Int) -> Bool {
+  opaque
+  are_newest_unlike(entry.representatives) and every event in events {
+    if entry.members.has(event.id) { is_accounted_for(event, entry.representatives, limit) }
+  }
+}
+
+// Whether these events are newest first, and no two have the same traits.
+pub spec fn are_newest_unlike(shown: [Event]) -> Bool {
+  every later, older in shown {
+    every earlier in 0..later {
+      is_older(older, shown[earlier]) and older.traits != shown[earlier].traits
+    }
+  }
+}
+
+// Whether a member is shown, or a newer one with its traits is, or newer ones have used up the
+// room.
+pub spec fn is_accounted_for(member: Event, shown: [Event], limit: Int) -> Bool {
+  (any event in shown {
+    event.traits == member.traits and not is_older(event, member)
+  }) or (shown.size == limit and every event in shown { is_older(member, event) })
+}
+
+pub spec fn is_older(a: Event, b: Event) -> Bool { is_before(a.at, a.id, b.at, b.id) }
+
 // Whether one event counts as older than another. The id settles a tie.
 pub spec fn is_before(at: Moment, id: Str, other_at: Moment, other_id: Str) -> Bool {
   at < other_at or (at == other_at and id < other_id)
@@ -486,9 +522,7 @@ pub spec fn is_dated(entry: Entry, events: [Event]) -> Bool {
           and (at > 0 or event.at == entry.latest)
           and (at < entry.members.size - 1 or event.at == entry.earliest)
           and every newer in events {
-            if at > 0 and newer.id == entry.members[at - 1] {
-              is_before(event.at, event.id, newer.at, newer.id)
-            }
+            if at > 0 and newer.id == entry.members[at - 1] { is_older(event, newer) }
           }
       }
     }

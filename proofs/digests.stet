@@ -3,9 +3,7 @@ part of digests
 
 spec fn is_timeline(events: [Event]) -> Bool {
   events.all_distinct(event => event.id) and every later, newer in events {
-    every earlier in 0..later {
-      is_before(events[earlier].at, events[earlier].id, newer.at, newer.id)
-    }
+    every earlier in 0..later { is_older(events[earlier], newer) }
   }
 }
 
@@ -24,9 +22,11 @@ proof fn other_events_change_nothing(
 
   require is_eligible(entry, timeline, ways),
     is_represented(entry, timeline, limit),
+    shows_newest(entry, timeline, limit),
     is_dated(entry, timeline)
   claim is_eligible(entry, events, ways),
     is_represented(entry, events, limit),
+    shows_newest(entry, events, limit),
     is_dated(entry, events)
 
   prove every event in events {
