@@ -289,6 +289,10 @@ fn new_entries(timeline: [read Event], ways: [Way], limit: RepresentativeLimit) 
 
   bundles = grouping.bundle_all(timeline, ways)
   entries = bundles.map(bundle => entry_of(bundle, timeline, ways, limit))
+  prove every position, event in timeline { times_listed(entries, event.id) == 1 } by {
+    listed_as_bundled(entries, bundles, event.id, position)
+  }
+
   proof greedy_entries(entries, bundles, timeline, ways)
   entries
 }
@@ -316,13 +320,17 @@ fn entry_of(
 
   positions = bundle.members.reversed()
   newest = timeline[positions[0]]
-  Entry {
+  entry = Entry {
     members: positions.map(position => timeline[position].id),
     representatives: choose(timeline, positions, limit),
     group: bundle.way.map(way => group_of(newest, ways[way])),
     earliest: timeline[bundle.members[0]].at,
     latest: newest.at,
   }
+
+  proof ids_are_counted(entry.members, bundle.members, timeline)
+  proof if bundle.way is some(way) { group_is_allowed(entry, bundle.members, ways[way], timeline) }
+  entry
 }
 
 fn group_of(member: Event, way: Way) -> Group {

@@ -212,7 +212,7 @@ pub spec fn displaces(bundle: Bundle, rival: [Int], preference: Int) -> Bool {
   bundle.way is some(way)
     and bundle.members.size > 0
     and outdoes(bundle.members.size, way, bundle.members[0], rival, preference)
-    and any position in rival { bundle.members.has(position) }
+    and any position in bundle.members { rival.has(position) }
 }
 
 // Whether a group of this size, way and first member is as good as the rival, or better.

@@ -36,6 +36,48 @@ proof fn other_events_change_nothing(
   }
 }
 
+// An id is listed as often as its event's position is.
+proof fn ids_are_counted(ids: [Text], positions: [Size], timeline: [Event]) {
+  require timeline.all_distinct(event => event.id),
+    every position in positions { position < timeline.size }
+  require ids.size == positions.size,
+    every at, id in ids { id == timeline[positions[positions.size - 1 - at]].id }
+  claim every position, event in timeline {
+    ids.count_of(event.id) == positions.count_of(position)
+  } by {
+    prove every done in 0..ids.size + 1 {
+      ids[..done].count_of(event.id) == positions[ids.size - done..].count_of(position)
+    }
+  }
+}
+
+proof fn listed_as_bundled(entries: [Entry], bundles: [Bundle], id: Text, position: Size) {
+  require entries.size == bundles.size
+  require every at, bundle in bundles {
+    entries[at].members.count_of(id) == bundle.members.count_of(position)
+  }
+
+  claim times_listed(entries, id) == grouping.times_bundled(bundles, position)
+
+  if entries.size > 0 { listed_as_bundled(entries[1..], bundles[1..], id, position) }
+}
+
+proof fn group_is_allowed(entry: Entry, positions: [Size], way: Way, timeline: [Event]) {
+  require positions.size >= way.min_size, entry.members.size == positions.size
+  require every position in positions { position < timeline.size }
+  require every position, event in timeline {
+    entry.members.has(event.id) == positions.has(position)
+  }
+
+  require every a in positions {
+    every b in positions { may_share(timeline[a], timeline[b], way) }
+  }
+
+  require entry.group is some(group)
+    and describes(group, way, timeline[positions[positions.size - 1]])
+  claim is_grouped_by(entry, way, timeline)
+}
+
 spec fn stands_for(entry: Entry, bundle: Bundle, timeline: [Event], ways: [Way]) -> Bool {
   opaque
   not entry.is_seen
