@@ -38,7 +38,12 @@ pub data Entry {
 Entry is Json
 
 // Returns how many members aren't among the representatives.
-pub fn Entry.other_count(self) -> Size { @members.size - @representatives.size }
+pub fn Entry.other_count(self) -> Size {
+  claim never panics
+  claim @representatives.size + result == @members.size
+
+  @members.size - @representatives.size
+}
 
 // Each of these holds an event's id.
 pub type Problem = repeated_event(Text) | repeated_seen_member(Text) | urgent_in_seen_group(Text)

@@ -53,6 +53,18 @@ test "a group is found where events are thickest, and not from the first one on"
   expect outline(fold(edits_by_ann([0, 9, 11, 12, 30]), [by_actor(10m, 2)])) == "30 | 12 11 9 | 0"
 }
 
+test "two ways may have one name, and each keeps its own span and minimum" {
+  ways = [by_actor(1m, 2), by_actor(1h, 4)]
+  expect outline(fold(edits_by_ann([0, 1, 20]), ways)) == "20 | 1 0"
+  expect outline(fold(edits_by_ann([0, 1, 20, 40]), ways)) == "40 20 1 0"
+}
+
+test "a way whose minimum is 1 makes groups of the events that no larger group took" {
+  entries = fold(contested(), [by_file(1h, 1), by_actor(1h, 2)])
+  expect outline(entries) == "c a | b"
+  expect entries[1].group == Group { way: "by file", shared: Map.of_pairs([("file", "y")]) }
+}
+
 test "an urgent event stands alone, and doesn't count toward a minimum" {
   var events = edits_by_ann([1, 2, 3])
   events[1].is_urgent = true
