@@ -32,7 +32,8 @@ pub fn bundle_all(events: [read Event], ways: [Way]) -> List<Bundle> {
     }
 
     invariant is_placed.size == events.size and are_up_to_date(windows, events, ways, is_placed)
-    invariant every bundle in bundles { is_allowed(bundle, events, ways) }
+
+    // A group that can't be made any more has lost a member to one that was at least as good.
     invariant is_greedy_so_far(bundles, events, ways, is_placed)
 
     spec was_placed = is_placed
@@ -42,7 +43,6 @@ pub fn bundle_all(events: [read Event], ways: [Way]) -> List<Bundle> {
     prove members.size == pick.window.size
     remove_all(edit windows, members)
     prove are_up_to_date(windows, events, ways, is_placed)
-    prove is_allowed(Bundle { way: pick.way, members }, events, ways)
     prove members[0] == pick.window.start
     proof best_keeps_greedy(
       bundles,
@@ -57,18 +57,14 @@ pub fn bundle_all(events: [read Event], ways: [Way]) -> List<Bundle> {
   }
 
   proof no_group_is_left(bundles, windows, events, ways, is_placed)
-  spec groups = bundles
   for position in 0..events.size {
     invariant every other in 0..events.size {
       times_bundled(bundles, other) == Int(is_placed[other] or other < position)
     }
 
-    invariant groups.is_prefix_of(bundles)
-
     if not is_placed[position] { bundles.push(Bundle { way: none, members: [position] }) }
   }
 
-  proof singles_keep_greedy(groups, bundles, events, ways)
   bundles
 }
 
@@ -87,6 +83,8 @@ fn next_pick(windows: [Windows], ways: [Way]) -> Pick? {
   var best: Pick? = none
   for way, of_way in windows {
     invariant if best is some(pick) { pick.way < way }
+
+    // The best so far is as good as any group that an earlier way could make.
     invariant every earlier in 0..way { outdoes_all(best, earlier, windows[earlier]) }
 
     window = of_way.largest() else continue
@@ -156,8 +154,6 @@ fn remove_all(edit windows: [Windows], positions: [Size]) {
   claim every way, of_way in windows { has_lost(of_way, (old windows)[way], positions) }
 
   for way in 0..windows.size {
-    invariant windows.size == old windows.size
-    invariant every done in 0..way { has_lost(windows[done], (old windows)[done], positions) }
     invariant every later in way..windows.size { identical(windows[later], (old windows)[later]) }
 
     edit of_way = windows[way]

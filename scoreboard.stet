@@ -17,6 +17,7 @@ type Node { rise: Int = 0, leader: Standing? = none }
 
 // Node 1 is the root, and node n's children are 2n and 2n + 1. The second half are the leaves.
 pub type Scoreboard { nodes: List<Node> }
+  // Each node above the leaves is the join of its children.
   claim has_leaves(@nodes) and is_joined_from(@nodes, 1)
   claim scores_within(leaves_of(@nodes), max_score)
 
@@ -32,19 +33,11 @@ pub fn Scoreboard.new(standings: [Standing]) -> Scoreboard {
   claim every slot in standings.size..result.slot_count() { result.rank(slot) is none }
 
   var leaf_count = 1
-  while leaf_count < standings.size {
-    invariant is_power_of_two(leaf_count)
-
-    leaf_count *= 2
-  }
+  while leaf_count < standings.size { leaf_count *= 2 }
 
   var nodes = List.filled(2 * leaf_count, Node {}), previous = 0
   for slot, standing in standings {
-    invariant nodes.size == 2 * leaf_count
     invariant previous == if slot == 0 { 0 } else { standings[slot - 1].score }
-    invariant every other in 0..leaf_count {
-      is_first_leaf(nodes[leaf_count + other], standings[..slot], other)
-    }
 
     rise = standing.score - previous
     nodes[leaf_count + slot] = Node { rise, leader: Standing { score: rise, rank: standing.rank } }
@@ -54,7 +47,6 @@ pub fn Scoreboard.new(standings: [Standing]) -> Scoreboard {
   spec leaves = leaves_of(nodes)
   proof first_scores(leaves, standings)
   for at in reverse 1..leaf_count {
-    invariant nodes.size == 2 * leaf_count and leaves_of(nodes) == leaves
     invariant is_joined_from(nodes, at)
 
     proof {
@@ -124,7 +116,6 @@ fn add_from(edit nodes: [Node], slot: Size, points: Int) {
   }
 
   var at = nodes.size / 2 + slot
-  prove nodes[at].rise == score_in(leaves_of(nodes), slot) - score_in(leaves_of(nodes), slot - 1)
   nodes[at].rise += points
   if edit nodes[at].leader is some(leader) { leader.score += points }
 
@@ -135,6 +126,8 @@ fn add_from(edit nodes: [Node], slot: Size, points: Int) {
     invariant is_joined_except(nodes, at / 2)
 
     at /= 2
+
+    // Both children are right by now, so joining them can't overflow.
     proof {
       node_is_small(nodes, 2 * at)
       node_is_small(nodes, 2 * at + 1)

@@ -22,6 +22,7 @@ pub type Windows {
   first_reaching: List<Size>,
   sizes: Scoreboard,
 
+  // The claims need to know what these are the windows of. The program doesn't store it.
   pub readonly events: ProofOnly<List<Event>>,
   pub readonly way: ProofOnly<Way>,
   pub readonly is_removed: ProofOnly<List<Bool>>,
@@ -29,8 +30,11 @@ pub type Windows {
   claim @slot_of.size == @events.size and @is_removed.size == @events.size
   claim @first_reaching.size == @lineup.size and @sizes.slot_count() >= @lineup.size
   claim are_inverse(@lineup, @slot_of)
+  // A window's slots are just the later events that may share a group with its opener.
   claim is_laid_out(@lineup, @first_reaching, @events, @way)
+  // No event that could be grouped is left without a slot.
   claim has_all_groups(@lineup, @events, @way)
+  // Each window's count is up to date.
   claim is_scored(@sizes, @lineup, @first_reaching, @is_removed)
 
 pub fn Windows.new(events: [read Event], way: Way) -> Windows {
@@ -131,7 +135,7 @@ pub fn Windows.remove(edit self, position: Size) {
   @is_removed = proof_only(is_removed)
 }
 
-// Adds a slot's first reaching slot, and its window's size, for each of a run of alike events.
+// For each of a run of alike events, adds the first slot that reaches it, and its window's size.
 fn measure_run(
   events: [read Event],
   span: Span,
@@ -167,11 +171,6 @@ fn measure_run(
       is_first_reaching(first_reaching[first_slot + done] - first_slot, done, alike, events, span)
     }
 
-    invariant every done in 0..at {
-      is_full_size(sizes[old sizes.size + done], done, alike, events, span)
-    }
-
-    invariant 0 <= first <= at <= end <= alike.size
     invariant first == 0 or at == alike.size or not reaches(first - 1, at, alike, events, span)
     invariant end == 0 or at == alike.size or reaches(at, end - 1, alike, events, span)
 
@@ -188,7 +187,6 @@ fn measure_run(
       end += 1
     }
 
-    prove is_first_reaching(first, at, alike, events, span)
     first_reaching.push(first_slot + first)
     sizes.push(Standing { score: end - at, rank: position })
   }
@@ -200,12 +198,7 @@ fn slots_by_position(lineup: [Size], event_count: Size) -> List<Size?> {
   claim result.size == event_count and are_inverse(lineup, result)
 
   var slot_of = List<Size?>.filled(event_count, none)
-  for slot, position in lineup {
-    invariant slot_of.size == event_count and are_inverse(lineup[..slot], slot_of)
-
-    slot_of[position] = slot
-  }
-
+  for slot, position in lineup { slot_of[position] = slot }
   slot_of
 }
 

@@ -28,12 +28,6 @@ proof fn other_events_change_nothing(
     is_represented(entry, events, limit),
     shows_newest(entry, events, limit),
     is_dated(entry, events)
-
-  prove every event in events {
-    if entry.members.has(event.id) {
-      any other in timeline { identical(other, event) }
-    }
-  }
 }
 
 // An id is listed as often as its event's position is.
@@ -117,11 +111,6 @@ spec fn position_in(timeline: [Event], member: Event) -> Int {
   timeline.find_where(event => identical(event, member)) else -1
 }
 
-proof fn positions_are_group(rival: [Event], positions: [Int], way: Way, timeline: [Event]) {
-  require is_possible_group(rival, way, timeline), are_at(rival, positions, timeline)
-  claim windows.is_group(positions, timeline, way)
-}
-
 proof fn displacer_prevails(
   entry: Entry,
   bundle: Bundle,
@@ -136,19 +125,6 @@ proof fn displacer_prevails(
     stands_for(entry, bundle, timeline, ways)
   require grouping.displaces(bundle, positions, preference)
   claim prevails(entry, rival, preference, timeline, ways)
-
-  prove any member in rival { entry.members.has(member.id) }
-
-  if bundle.way is some(chosen) {
-    prove every at, member in rival {
-      if bundle.members[0] <= positions[at] {
-        not is_before(member.at, member.id, entry.earliest, entry.members[entry.members.size - 1])
-      }
-    }
-
-    prove ranks_as_high(entry, chosen, rival, preference)
-    prove is_grouped_by(entry, ways[chosen], timeline)
-  }
 }
 
 proof fn greedy_entries(entries: [Entry], bundles: [Bundle], timeline: [Event], ways: [Way]) {
@@ -165,10 +141,6 @@ proof fn greedy_entries(entries: [Entry], bundles: [Bundle], timeline: [Event], 
     }
   } by {
     placed = Rival { members: rival.map(member => position_in(timeline, member)) }
-    prove is_part_of(rival, timeline)
-    prove are_at(rival, placed.members, timeline)
-    positions_are_group(rival, placed.members, way, timeline)
-    prove any bundle in bundles { grouping.displaces(bundle, placed.members, preference) }
     prove every at, bundle in bundles {
       if grouping.displaces(bundle, placed.members, preference) {
         prevails(entries[at], rival, preference, timeline, ways)
@@ -194,26 +166,6 @@ proof fn prevails_among_all(
 
   require prevails(entry, rival, preference, timeline, ways)
   claim prevails(entry, rival, preference, events, ways)
-
-  prove every event in events {
-    if entry.members.has(event.id) {
-      any other in timeline { identical(other, event) }
-    }
-  }
-
-  prove every way in ways {
-    if is_grouped_by(entry, way, timeline) { is_grouped_by(entry, way, events) }
-  }
-}
-
-proof fn listed_twice(entries: [Entry], first: Int, second: Int, id: Str) {
-  require 0 <= first < second < entries.size,
-    entries[first].members.has(id),
-    entries[second].members.has(id)
-  claim times_listed(entries, id) >= 2
-
-  prove times_listed(entries[..second], id) >= 1
-  prove times_listed(entries[second..], id) >= 1
 }
 
 // A member of a group is in no other entry.
@@ -228,15 +180,6 @@ proof fn member_is_not_single(
   require 0 <= at < entries.size, prevails(entries[at], rival, preference, events, ways)
   require every member in rival { times_listed(entries, member.id) == 1 }
   claim not are_all_single(rival, entries)
-
-  prove entries[at].group is not none
-  prove every member in rival {
-    every other, entry in entries {
-      if entries[at].members.has(member.id) and entry.members.has(member.id) { other == at }
-    }
-  } by {
-    listed_twice(entries, min(at, other), max(at, other), member.id)
-  }
 }
 
 proof fn unseen_groups_are_outdone(
@@ -273,8 +216,6 @@ proof fn unseen_groups_are_outdone(
       }
     }
   } by {
-    prove is_possible_group(rival, way, timeline)
-    prove any entry in made { prevails(entry, rival, preference, timeline, ways) }
     prove every entry in made {
       if prevails(entry, rival, preference, timeline, ways) {
         prevails(entry, rival, preference, events, ways)
@@ -283,8 +224,6 @@ proof fn unseen_groups_are_outdone(
       prevails_among_all(entry, rival, preference, timeline, events, ways)
     }
 
-    prove any entry in entries { prevails(entry, rival, preference, events, ways) }
-    prove every member in rival { times_listed(entries, member.id) == 1 }
     prove every at, entry in entries {
       if prevails(entry, rival, preference, events, ways) { not are_all_single(rival, entries) }
     } by {

@@ -29,13 +29,6 @@ proof fn window_ends(lineup: [Int], at: Int, events: [Event], way: Way, is_place
   require not may_share(events[lineup[0]], events[lineup[at]], way)
   claim left_in_window(lineup, lineup[0], events, way, is_placed)
     == left_in_window(lineup[..at], lineup[0], events, way, is_placed)
-
-  prove every end in at..lineup.size + 1 {
-    left_in_window(lineup[..end], lineup[0], events, way, is_placed)
-      == left_in_window(lineup[..at], lineup[0], events, way, is_placed)
-  }
-
-  prove lineup[..lineup.size] == lineup
 }
 
 spec fn pick_outdoes(pick: Pick, rival: [Int], preference: Int) -> Bool {
@@ -124,10 +117,5 @@ proof fn no_group_is_left(
   require is_greedy_so_far(bundles, events, ways, is_placed),
     are_up_to_date(windows, events, ways, is_placed)
   require every way, of_way in windows { outdoes_all(none, way, of_way) }
-  claim is_greedy(bundles, events, ways)
-}
-
-proof fn singles_keep_greedy(groups: [Bundle], bundles: [Bundle], events: [Event], ways: [Way]) {
-  require is_greedy(groups, events, ways), groups.is_prefix_of(bundles)
   claim is_greedy(bundles, events, ways)
 }

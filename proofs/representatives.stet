@@ -24,9 +24,4 @@ proof fn equal_traits_list_alike(
     prove every pair in b_pairs { a_pairs.has(pair) }
     same_members_sorted(a_pairs, b_pairs, (x, y) => x.0 < y.0)
   }
-
-  if a_pairs == b_pairs {
-    prove every name, value in a.traits { b.traits.get(name) == value }
-    prove every name, value in b.traits { a.traits.get(name) == value }
-  }
 }

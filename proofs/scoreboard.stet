@@ -128,21 +128,6 @@ spec fn sums_up(node: Node, leaves: [Node], first: Int, last: Int) -> Bool {
     }
 }
 
-proof fn join_sums_up(
-  node: Node,
-  left: Node,
-  right: Node,
-  leaves: [Node],
-  first: Int,
-  middle: Int,
-  last: Int,
-) {
-  require is_join(node, left, right),
-    sums_up(left, leaves, first, middle),
-    sums_up(right, leaves, middle + 1, last)
-  claim sums_up(node, leaves, first, last)
-}
-
 proof fn node_is_right(nodes: [Node], at: Int) {
   require has_leaves(nodes), 1 <= at < nodes.size, is_joined_from(nodes, at)
   decreases nodes.size - at
@@ -158,19 +143,6 @@ proof fn node_is_right(nodes: [Node], at: Int) {
     node_is_right(nodes, 2 * at)
     node_is_right(nodes, 2 * at + 1)
     neighbors_meet(leaf_count, 2 * at)
-    prove is_joined(nodes, at)
-    join_sums_up(
-      nodes[at],
-      nodes[2 * at],
-      nodes[2 * at + 1],
-      leaves_of(nodes),
-      first_slot(leaf_count, at),
-      last_slot(leaf_count, 2 * at),
-      last_slot(leaf_count, at),
-    )
-  } else {
-    prove nodes[at] == leaves_of(nodes)[at - leaf_count]
-    prove sums_up(nodes[at], leaves_of(nodes), at - leaf_count, at - leaf_count)
   }
 }
 
@@ -197,9 +169,6 @@ proof fn first_scores(leaves: [Node], standings: [Standing]) {
   require every standing in standings { -max_score <= standing.score <= max_score }
   claim every slot, standing in standings { score_in(leaves, slot) == standing.score }
   claim scores_within(leaves, max_score)
-
-  prove every slot in 0..standings.size { score_in(leaves, slot) == standings[slot].score }
-  prove every slot in 0..leaves.size { -max_score <= score_in(leaves, slot) <= max_score }
 }
 
 // Changing one leaf's rise moves its score, and all those after it.

@@ -35,17 +35,6 @@ spec fn are_runs(runs: Map<List<Str>, List<Size>>, events: [Event], way: Way, co
     }
 }
 
-proof fn sharing_is_by_values(a: Event, b: Event, way: Way) {
-  claim may_share(a, b, way)
-    == (can_group(a, way)
-      and has_values(b, way, values_of(a, way))
-      and (a.at - b.at).abs() <= way.span)
-
-  prove if values_of(a, way) == values_of(b, way) {
-    every at in 0..way.shared.size { values_of(a, way)[at] == values_of(b, way)[at] }
-  }
-}
-
 proof fn runs_are_apart(
   runs: Map<List<Str>, List<Size>>,
   values: List<Str>,
@@ -137,30 +126,11 @@ proof fn run_is_laid_out(
 
   claim is_laid_out(lineup + alike, after, events, way)
 
-  prove every a in lineup {
-    every b in alike { not may_share(events[a], events[b], way) }
-  } by {
-    sharing_is_by_values(events[a], events[b], way)
-  }
-
-  prove every later in 0..alike.size {
-    every at in 0..later + 1 {
-      may_share(events[alike[at]], events[alike[later]], way)
-        == reaches(at, later, alike, events, way.span)
-    }
-  } by {
-    sharing_is_by_values(events[alike[at]], events[alike[later]], way)
-  }
-
   prove every later in 0..alike.size {
     every at in 0..later + 1 { after[before.size + at] <= after[before.size + later] }
   } by {
     first = after[before.size + later] - before.size
-    prove is_first_reaching(first, later, alike, events, way.span)
-    prove is_first_reaching(after[before.size + at] - before.size, at, alike, events, way.span)
-    prove events[alike[at]].at <= events[alike[later]].at
     prove reaches(first, later, alike, events, way.span)
-    prove reaches(first, at, alike, events, way.span)
   }
 }
 
@@ -230,13 +200,6 @@ proof fn all_groups_are_in(
     }
   } by {
     first = events[rival.members[0]]
-    prove every position in rival.members {
-      has_values(events[position], way, values_of(first, way))
-    } by {
-      sharing_is_by_values(first, events[position], way)
-    }
-
-    prove runs.has(values_of(first, way))
     run = runs[values_of(first, way)]
     pigeonhole(rival.members, position => position, run)
   }
@@ -401,12 +364,8 @@ proof fn group_fits_window(
   window = [lineup[oldest]] + later.map(slot => lineup[slot])
   prove every slot, position in lineup {
     if members.has(position) { slot == oldest or later.has(slot) }
-  } by {
-    prove may_share(events[position], events[lineup[oldest]], way)
-    prove may_share(events[lineup[oldest]], events[position], way)
   }
 
-  prove every position in members { window.has(position) }
   pigeonhole(members, position => position, window)
 }
 
@@ -421,7 +380,6 @@ proof fn groups_fit_windows(windows: Windows) {
     }
   } by {
     least_member(rival.members)
-    prove every position in rival.members { windows.lineup.has(position) }
     prove every slot, oldest in windows.lineup {
       if rival.members.has(oldest) and every position in rival.members { oldest <= position } {
         windows.sizes.score(slot) >= rival.members.size
