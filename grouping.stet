@@ -15,7 +15,7 @@ pub data Bundle { way: Size?, members: List<Size> }
 data Pick { way: Size, window: Window }
 
 // Takes the largest eligible group until there's none, and leaves the other events alone.
-pub fn bundle_all(events: [read Event], ways: [Way]) -> List<Bundle> {
+internal fn bundle_all(events: [read Event], ways: [Way]) -> List<Bundle> {
   proved require is_in_time_order(events)
   claim every position in 0..events.size { times_bundled(result, position) == 1 }
   claim every bundle in result { is_allowed(bundle, events, ways) }

@@ -5,7 +5,11 @@ part proofs/representatives
 
 // Returns copies of the first few members that differ in some trait. If Ann edited a file three
 // times and Bo did once, the caller can then write "Ann and Bo", and not "Ann, Ann and Ann".
-pub fn choose(events: [read Event], members: [Size], limit: RepresentativeLimit) -> List<Event> {
+internal fn choose(
+  events: [read Event],
+  members: [Size],
+  limit: RepresentativeLimit,
+) -> List<Event> {
   proved require events.all_distinct(event => event.id),
     every position in members { position < events.size }
   proved require every later, position in members {

@@ -22,7 +22,7 @@ pub type Scoreboard { nodes: List<Node> }
   claim scores_within(leaves_of(@nodes), max_score)
 
 // Makes a slot for each standing. It may add slots after those, which have retired already.
-pub fn Scoreboard.new(standings: [Standing]) -> Scoreboard {
+internal fn Scoreboard.new(standings: [Standing]) -> Scoreboard {
   proved require every standing in standings { -max_score <= standing.score <= max_score }
   claim never panics
   claim result.slot_count() >= standings.size
@@ -61,7 +61,7 @@ pub fn Scoreboard.new(standings: [Standing]) -> Scoreboard {
 }
 
 // Returns the best standing among the slots that haven't retired.
-pub fn Scoreboard.leader(self) -> Standing? {
+internal fn Scoreboard.leader(self) -> Standing? {
   claim never panics
   claim every slot in 0..@slot_count() {
     if @rank(slot) is some(rank) {
@@ -78,7 +78,7 @@ pub fn Scoreboard.leader(self) -> Standing? {
 }
 
 // Takes a slot out of the running, and takes a point from each slot in `lower_from..slot`.
-pub fn Scoreboard.retire(edit self, slot: Size, lower_from: Size) {
+internal fn Scoreboard.retire(edit self, slot: Size, lower_from: Size) {
   require lower_from <= slot
   proved require slot < @slot_count(),
     every other in lower_from..slot { @score(other) > -max_score }

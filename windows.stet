@@ -37,7 +37,7 @@ pub type Windows {
   // Each window's count is up to date.
   claim is_scored(@sizes, @lineup, @first_reaching, @is_removed)
 
-pub fn Windows.new(events: [read Event], way: Way) -> Windows {
+internal fn Windows.new(events: [read Event], way: Way) -> Windows {
   proved require is_in_time_order(events)
   claim identical(result.events, events) and identical(result.way, way)
   claim every is_removed in result.is_removed { not is_removed }
@@ -91,7 +91,7 @@ pub fn Windows.new(events: [read Event], way: Way) -> Windows {
 }
 
 // Returns the window with the most events left. Of several, it's the one that starts first.
-pub fn Windows.largest(self) -> Window? {
+internal fn Windows.largest(self) -> Window? {
   claim never panics
   claim if result is some(window) { @is_open(window) }
 
@@ -110,7 +110,7 @@ pub fn Windows.largest(self) -> Window? {
 }
 
 // Returns the window's events, even those that have been removed, and then the rest of the lineup.
-pub fn Windows.lineup_from(self, window: Window) -> [Size] {
+internal fn Windows.lineup_from(self, window: Window) -> [Size] {
   proved require @is_open(window)
   claim never panics
   claim starts_with_window(result, @events, @way) and result[0] == window.start
@@ -122,7 +122,7 @@ pub fn Windows.lineup_from(self, window: Window) -> [Size] {
 }
 
 // Closes an event's window, and takes the event out of all the others.
-pub fn Windows.remove(edit self, position: Size) {
+internal fn Windows.remove(edit self, position: Size) {
   proved require position < @is_removed.size and not @is_removed[position]
   claim never panics
   claim identical(@events, old @events) and identical(@way, old @way)
