@@ -65,6 +65,12 @@ test "a way whose minimum is 1 makes groups of the events that no larger group t
   expect entries[1].group == Group { way: "by file", shared: Map.of_pairs([("file", "y")]) }
 }
 
+test "a way's minimum is 2 unless it's given" {
+  ways = [Way { name: "anything", shared: [], span: 1h }]
+  expect fold(edits_by_ann([1]), ways)[0].group is none
+  expect outline(fold(edits_by_ann([1, 2]), ways)) == "2 1"
+}
+
 test "an urgent event stands alone, and doesn't count toward a minimum" {
   var events = edits_by_ann([1, 2, 3])
   events[1].is_urgent = true
@@ -159,10 +165,11 @@ test "an event that has become urgent is refused in a seen group, but not in an 
   expect outline(fold(events, [], seen: apart)) == "2 | 1"
 }
 
-test "a problem's message names the event" {
-  problem: Problem =
-    each(:repeated_event("e7"), :repeated_seen_member("e7"), :urgent_in_seen_group("e7"))
-  expect "{problem}".contains("e7")
+test "a problem's message names the event, and says what's wrong" {
+  expect "{Problem.repeated_event("e7")}" == "more than one event has the id e7"
+  expect "{Problem.repeated_seen_member("e7")}" == "the seen entries list event e7 more than once"
+  expect "{Problem.urgent_in_seen_group("e7")}"
+    == "event e7 is urgent, but a seen entry groups it with others"
 }
 
 test "entries read back from JSON, to the microsecond" {
@@ -172,6 +179,46 @@ test "entries read back from JSON, to the microsecond" {
   seen = fold(events, [by_actor(1h, 2)])
   entries = fold(events, [], seen)
   expect json.decode<List<Entry>>(json.encode(entries)) == entries
+}
+
+// Callers have saved entries in this form. If a field that may be missing were renamed, it would be
+// dropped from them without a word, and a round trip wouldn't show it.
+test "entries that were saved earlier still read back" {
+  saved = `
+    [
+      {
+        "members": ["c"],
+        "representatives": [{
+          "id": "c",
+          "at": "1970-01-01T00:03:00.000Z",
+          "traits": {"actor": "Bo", "file": "x"},
+          "is_urgent": true
+        }],
+        "earliest": "1970-01-01T00:03:00.000Z",
+        "latest": "1970-01-01T00:03:00.000Z",
+        "is_seen": true
+      },
+      {
+        "members": ["b", "a"],
+        "representatives": [{
+          "id": "b",
+          "at": "1970-01-01T00:02:00.000Z",
+          "traits": {"actor": "Ann", "file": "y"},
+          "is_urgent": false
+        }],
+        "group": {"way": "by actor", "shared": {"actor": "Ann"}},
+        "earliest": "1970-01-01T00:01:00.000Z",
+        "latest": "1970-01-01T00:02:00.000Z",
+        "is_seen": false
+      }
+    ]
+    `
+
+  var events = contested()
+  events[2].is_urgent = true
+  seen = fold(events[2..], [])
+  expect json.decode<List<Entry>>(saved)
+    == fold(events, [by_actor(1h, 2)], seen, max_representatives: 1)
 }
 
 test "JSON for an entry with no members is refused" {
