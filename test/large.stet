@@ -1,10 +1,16 @@
 // Folds large inputs whose digests are known, in the shapes that would be slowest for a search that
 // started again after each group.
 import digests { Entry, Event, Way }
+import random
 
 const event_count = 250_000
 
+// Each shape takes about a second at most, which leaves room for a slow or busy machine. Work that
+// grows with the square of the events takes over a minute.
+const time_limit = 20s
+
 data WrongDigest { shape: Text }
+data TooSlow { shape: Text }
 
 fn edited(n: Int, actor: Int, file: Int) -> Event {
   traits = Map<Text, Text>.of_pairs([("actor", "{actor}"), ("file", "{file}")])
@@ -19,7 +25,7 @@ fn ways(span: Duration) -> List<Way> {
   ]
 }
 
-// Fails unless the events fold into entries that all have `size` members.
+// Fails unless the events fold into entries that all have `size` members, within the time limit.
 fn check(
   shape: Str,
   events: [Event],
@@ -29,7 +35,9 @@ fn check(
 ) -> List<Entry> {
   start = Clock.monotonic()
   entries = digests.fold(events, ways(span), seen)
-  Console.print("{shape}: {entries.size} entries in {Clock.monotonic() - start}")
+  elapsed = Clock.monotonic() - start
+  Console.print("{shape}: {entries.size} entries in {elapsed}")
+  if elapsed > time_limit { fail TooSlow { shape } }
   if entries.size * size != events.size or entries.any(entry => entry.members.size != size) {
     fail WrongDigest { shape }
   }
@@ -45,8 +53,13 @@ fn main() {
   _ = check("all seen", alike, 1s * event_count, 2, seen: pairs)
 
   // Each actor's group takes one event from every file's.
-  grid = List.filled_by(event_count, n => edited(n, n % 500, n / 500))
+  var grid = List.filled_by(event_count, n => edited(n, n % 500, n / 500))
   _ = check("groups that cross", grid, 1s * event_count, 500)
+
+  // The other shapes come oldest first, which would hide a slow sort.
+  var rng = random.new(1)
+  rng.shuffle(edit grid)
+  _ = check("shuffled", grid, 1s * event_count, 500)
 
   unlike = List.filled_by(event_count, n => edited(n, n, n))
   _ = check("nothing shared", unlike, 1h, 1)
