@@ -37,6 +37,11 @@ pub data Entry {
 // A caller has to keep seen entries from one digest to the next.
 Entry is Json
 
+// Entries that are saved read back as they were.
+claim every entries: List<Entry> {
+  json.try_decode<List<Entry>>(json.encode(entries)) == entries
+}
+
 // Returns how many members aren't among the representatives.
 pub fn Entry.other_count(self) -> Size {
   claim never panics
