@@ -77,7 +77,7 @@ pub fn fold(
   claim terminates
   claim never panics
 
-  // A call is only refused if its input leaves no way to keep the rules below.
+  // A call is only refused for an id that's given twice, or an urgent event in a seen group.
   claim succeeds == (events.all_distinct(event => event.id) and can_keep(seen, events))
 
   // The problem that's reported is true of the event that it names.

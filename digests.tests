@@ -165,6 +165,25 @@ test "an event that has become urgent is refused in a seen group, but not in an 
   expect outline(fold(events, [], seen: apart)) == "2 | 1"
 }
 
+// NOTES.md asks the owner about this test's rule, and the next two.
+test "a seen single entry doesn't show that its event has become urgent, until it's left out" {
+  var events = edits_by_ann([1])
+  seen = fold(events, [])
+  events[0].is_urgent = true
+  expect fold(events, [], seen) == [Entry { ..seen[0], is_seen: true }]
+  expect fold(events, []) == [Entry { ..seen[0], representatives: events }]
+}
+
+test "an event with a seen member's id counts as that member, however it differs" {
+  seen = fold(edits_by_ann([1, 2]), [by_actor(1h, 2)])
+  expect fold([edited("1", 9000, "Bo", "y")], [], seen) == [Entry { ..seen[0], is_seen: true }]
+}
+
+test "an entry that's given twice as seen is refused" {
+  seen = fold(edits_by_ann([1]), [])
+  expect fold([], [], seen + seen) fails :repeated_seen_member("1")
+}
+
 test "a problem's message names the event, and says what's wrong" {
   expect "{Problem.repeated_event("e7")}" == "more than one event has the id e7"
   expect "{Problem.repeated_seen_member("e7")}" == "the seen entries list event e7 more than once"
