@@ -184,6 +184,43 @@ test "an entry that's given twice as seen is refused" {
   expect fold([], [], seen + seen) fails :repeated_seen_member("1")
 }
 
+// The tests from here on mostly have one way, and events whose traits are all alike.
+fn one_file(min_size: MinSize = 2) -> List<Way> {
+  [Way { name: "one file", shared: ["file"], span: 1h, min_size }]
+}
+
+fn calm(id: Str, at: Int) -> Event {
+  Event { id, at: minute(at), traits: Map.of_pairs([("file", "x")]) }
+}
+
+fn read_back(entries: [Entry]) -> List<Entry> { json.decode<List<Entry>>(json.encode(entries)) }
+
+test "a seen group whose members were changed in storage is refused" {
+  events = [calm("a", 0), calm("b", 1)]
+  saved = json.encode(fold(events, one_file()))
+  seen = json.decode<List<Entry>>(saved.replace(`"members":["b","a"]`, `"members":["p","q"]`))
+  expect seen[0].members == ["p", "q"]
+  expect fold(events, one_file(), seen) fails _
+}
+
+type Damage = repeated_representative | swapped_times | no_group | urgent_representative
+
+test "a seen group that contradicts itself reads back, but is refused" {
+  var entry = fold([calm("a", 0), calm("b", 1)], one_file())[0]
+  match each(Damage.all) {
+    :repeated_representative => {
+      entry = Entry { ..entry, representatives: [calm("b", 1), calm("b", 1)] }
+    }
+    :swapped_times => swap(edit entry.earliest, edit entry.latest)
+    :no_group => entry.group = none
+    :urgent_representative => entry.representatives[0].is_urgent = true
+  }
+
+  seen = read_back([entry])
+  expect seen == [entry]
+  expect fold([], one_file(), seen) fails _
+}
+
 test "a problem's message names the event, and says what's wrong" {
   expect "{Problem.repeated_event("e7")}" == "more than one event has the id e7"
   expect "{Problem.repeated_seen_member("e7")}" == "the seen entries list event e7 more than once"
