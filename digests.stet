@@ -136,6 +136,14 @@ pub fn fold(
     }
   }
 
+  // No entry contradicts itself, whether it's seen or new.
+  claim if succeeds {
+    every entry in result { is_intact(entry) }
+  }
+
+  // The reader is never shown one event in two entries.
+  claim if succeeds { none_shown_twice(result) }
+
   // A new entry's representatives are copies of a few of its own members, each shown once.
   claim if succeeds {
     every entry in result {
@@ -385,6 +393,27 @@ pub spec fn urgent_stand_alone(entries: [Entry], events: [Event]) -> Bool {
   every entry in entries {
     every event in events {
       if event.is_urgent and entry.members.has(event.id) { entry.members.size == 1 }
+    }
+  }
+}
+
+// Whether an entry agrees with itself, whatever the events are.
+pub spec fn is_intact(entry: Entry) -> Bool {
+  (every shown in entry.representatives { entry.members.has(shown.id) })
+    and entry.representatives.all_distinct(shown => shown.id)
+    and entry.earliest <= entry.latest
+    and if entry.members.size > 1 {
+      entry.group is not none and every shown in entry.representatives { not shown.is_urgent }
+    }
+}
+
+pub spec fn none_shown_twice(entries: [Entry]) -> Bool {
+  opaque
+  every later, entry in entries {
+    every earlier in 0..later {
+      every shown in entry.representatives {
+        every other in entries[earlier].representatives { shown.id != other.id }
+      }
     }
   }
 }
