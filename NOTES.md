@@ -13,7 +13,8 @@
 3. An entry that I've seen never gains or loses members.
 4. A group tells the truth: its members share its way's traits, fall within its span, and number at least its minimum.
 5. The largest eligible group is taken first, and my order of preference settles a tie.
-6. An entry's representatives are its own members, and with the count of the others they add up to all of them.
+6. Every entry that I get back, seen or new, is represented only by its own members, each once. With the count of the others they add up to all of them.
+7. No entry that the package made, in this version or an earlier one, is refused as damaged.
 
 ## Other rules
 - Times that are equal are ordered by id, byte by byte, with the greater id counting as newer.

@@ -51,7 +51,11 @@ pub fn Entry.other_count(self) -> Size {
 }
 
 // Each of these holds an event's id.
-pub type Problem = repeated_event(Text) | repeated_seen_member(Text) | urgent_in_seen_group(Text)
+pub type Problem =
+  | repeated_event(Text)
+  | repeated_seen_member(Text)
+  | urgent_in_seen_group(Text)
+  | damaged_seen_entry(Text)
 
 Problem is Shown {
   fn text(self) -> Text {
@@ -59,6 +63,7 @@ Problem is Shown {
       :repeated_event(id) => "more than one event has the id {id}"
       :repeated_seen_member(id) => "the seen entries list event {id} more than once"
       :urgent_in_seen_group(id) => "event {id} is urgent, but a seen entry groups it with others"
+      :damaged_seen_entry(id) => "the seen entry that lists event {id} first is damaged"
     }
   }
 }
@@ -77,8 +82,10 @@ pub fn fold(
   claim terminates
   claim never panics
 
-  // A call is only refused for an id that's given twice, or an urgent event in a seen group.
-  claim succeeds == (events.all_distinct(event => event.id) and can_keep(seen, events))
+  // A call is only refused for an id that's given twice, a seen entry that contradicts itself, or
+  // an urgent event in a seen group.
+  claim succeeds
+    == (events.all_distinct(event => event.id) and are_intact(seen) and can_keep(seen, events))
 
   // The problem that's reported is true of the event that it names.
   claim if fails problem { is_true_of(problem, events, seen) }
@@ -136,10 +143,8 @@ pub fn fold(
     }
   }
 
-  // No entry contradicts itself, whether it's seen or new.
-  claim if succeeds {
-    every entry in result { is_intact(entry) }
-  }
+  // No entry contradicts itself, whether it's seen or new. So none is refused later as damaged.
+  claim if succeeds { are_intact(result) }
 
   // The reader is never shown one event in two entries.
   claim if succeeds { none_shown_twice(result) }
@@ -167,6 +172,7 @@ pub fn fold(
   claim if succeeds { is_newest_first(result) }
 
   check_ids(events)
+  if seen.first_where(is_damaged) is some(entry) { fail :damaged_seen_entry(entry.members[0]) }
   fresh = unseen(events, seen)
   timeline = oldest_first(fresh)
   made = new_entries(timeline, ways, max_representatives)
@@ -213,6 +219,25 @@ fn check_ids(events: [Event]) fails Problem {
     if ids.has(event.id) { fail :repeated_event(event.id) }
     ids.add(event.id)
   }
+}
+
+// Whether an entry contradicts itself, as one may that was changed in the caller's storage.
+fn is_damaged(entry: Entry) -> Bool {
+  claim result == not is_intact(entry)
+
+  if entry.earliest > entry.latest { return true }
+  if entry.members.size > 1 {
+    if entry.group is none or entry.representatives.any(event => event.is_urgent) { return true }
+  }
+
+  // Each representative has to use up a member.
+  var unshown = Set<Str>()
+  for member in entry.members { unshown.add(member) }
+  for event in entry.representatives {
+    if not unshown.swap_remove(event.id) { return true }
+  }
+
+  false
 }
 
 // Returns the events that no seen entry holds. Seen entries can't be changed, so it fails if
@@ -397,6 +422,10 @@ pub spec fn urgent_stand_alone(entries: [Entry], events: [Event]) -> Bool {
   }
 }
 
+pub spec fn are_intact(entries: [Entry]) -> Bool {
+  every entry in entries { is_intact(entry) }
+}
+
 // Whether an entry agrees with itself, whatever the events are.
 pub spec fn is_intact(entry: Entry) -> Bool {
   (every shown in entry.representatives { entry.members.has(shown.id) })
@@ -429,6 +458,7 @@ pub spec fn is_true_of(problem: Problem, events: [Event], seen: [Entry]) -> Bool
     :repeated_seen_member(id) => times_listed(seen, id) > 1
     :urgent_in_seen_group(id) => (any event in events { event.id == id and event.is_urgent })
       and any entry in seen { entry.members.has(id) and entry.members.size > 1 }
+    :damaged_seen_entry(id) => any entry in seen { entry.members[0] == id and not is_intact(entry) }
   }
 }
 

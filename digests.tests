@@ -200,7 +200,7 @@ test "a seen group whose members were changed in storage is refused" {
   saved = json.encode(fold(events, one_file()))
   seen = json.decode<List<Entry>>(saved.replace(`"members":["b","a"]`, `"members":["p","q"]`))
   expect seen[0].members == ["p", "q"]
-  expect fold(events, one_file(), seen) fails _
+  expect fold(events, one_file(), seen) fails :damaged_seen_entry("p")
 }
 
 type Damage = repeated_representative | swapped_times | no_group | urgent_representative
@@ -218,7 +218,19 @@ test "a seen group that contradicts itself reads back, but is refused" {
 
   seen = read_back([entry])
   expect seen == [entry]
-  expect fold([], one_file(), seen) fails _
+  expect fold([], one_file(), seen) fails :damaged_seen_entry("b")
+}
+
+test "a seen single entry that shows another event is refused" {
+  var seen = fold([calm("a", 0)], one_file(min_size: each(1, 2)))
+  seen[0].representatives[0].id = "b"
+  expect fold([], one_file(), seen) fails :damaged_seen_entry("a")
+}
+
+test "a seen entry that's represented by another entry's member is refused" {
+  var seen = fold([calm("a", 0), calm("b", 1), calm("c", 200)], one_file())
+  seen[1].representatives[0].id = "c"
+  expect fold([], one_file(), seen) fails :damaged_seen_entry("b")
 }
 
 test "a problem's message names the event, and says what's wrong" {
@@ -226,6 +238,8 @@ test "a problem's message names the event, and says what's wrong" {
   expect "{Problem.repeated_seen_member("e7")}" == "the seen entries list event e7 more than once"
   expect "{Problem.urgent_in_seen_group("e7")}"
     == "event e7 is urgent, but a seen entry groups it with others"
+  expect "{Problem.damaged_seen_entry("e7")}"
+    == "the seen entry that lists event e7 first is damaged"
 }
 
 test "entries read back from JSON, to the microsecond" {
@@ -239,7 +253,7 @@ test "entries read back from JSON, to the microsecond" {
 
 // Callers have saved entries in this form. If a field that may be missing were renamed, it would be
 // dropped from them without a word, and a round trip wouldn't show it.
-test "entries that were saved earlier still read back" {
+test "entries that were saved earlier still read back, and are accepted as seen" {
   saved = `
     [
       {
@@ -273,8 +287,9 @@ test "entries that were saved earlier still read back" {
   var events = contested()
   events[2].is_urgent = true
   seen = fold(events[2..], [])
-  expect json.decode<List<Entry>>(saved)
-    == fold(events, [by_actor(1h, 2)], seen, max_representatives: 1)
+  entries = json.decode<List<Entry>>(saved)
+  expect entries == fold(events, [by_actor(1h, 2)], seen, max_representatives: 1)
+  expect fold(events, [], seen: entries) == entries.map(entry => Entry { ..entry, is_seen: true })
 }
 
 test "JSON for an entry with no members is refused" {

@@ -1,6 +1,6 @@
 // Folds large inputs whose digests are known, in the shapes that would be slowest for a search that
 // started again after each group.
-import digests { Entry, Event, Way }
+import digests { Entry, Event, RepresentativeLimit, Way }
 import random
 
 const event_count = 250_000
@@ -32,9 +32,10 @@ fn check(
   span: Duration,
   size: Int,
   seen: [Entry] = [],
+  max_representatives: RepresentativeLimit = 3,
 ) -> List<Entry> {
   start = Clock.monotonic()
-  entries = digests.fold(events, ways(span), seen)
+  entries = digests.fold(events, ways(span), seen, max_representatives)
   elapsed = Clock.monotonic() - start
   Console.print("{shape}: {entries.size} entries in {elapsed}")
   if elapsed > time_limit { fail TooSlow { shape } }
@@ -63,4 +64,10 @@ fn main() {
 
   unlike = List.filled_by(event_count, n => edited(n, n, n))
   _ = check("nothing shared", unlike, 1h, 1)
+
+  // Each of a seen entry's representatives has to be found among its members.
+  one_file = List.filled_by(event_count, n => edited(n, n, 0))
+  shown =
+    check("all shown", one_file, 1s * event_count, event_count, max_representatives: event_count)
+  _ = check("all shown and seen", one_file, 1s, event_count, seen: shown)
 }
