@@ -165,16 +165,15 @@ test "an event that has become urgent is refused in a seen group, but not in an 
   expect outline(fold(events, [], seen: apart)) == "2 | 1"
 }
 
-// NOTES.md asks the owner about this test's rule, and the next two.
-test "a seen single entry doesn't show that its event has become urgent, until it's left out" {
+test "a seen single entry is raised when its event becomes urgent, as if it had been left out" {
   var events = edits_by_ann([1])
   seen = fold(events, [])
   events[0].is_urgent = true
-  expect fold(events, [], seen) == [Entry { ..seen[0], is_seen: true }]
+  expect fold(events, [], seen) == [Entry { ..seen[0], representatives: events }]
   expect fold(events, []) == [Entry { ..seen[0], representatives: events }]
 }
 
-test "an event with a seen member's id counts as that member, however it differs" {
+test "a calm event with a seen member's id counts as that member, however it differs" {
   seen = fold(edits_by_ann([1, 2]), [by_actor(1h, 2)])
   expect fold([edited("1", 9000, "Bo", "y")], [], seen) == [Entry { ..seen[0], is_seen: true }]
 }
@@ -193,7 +192,81 @@ fn calm(id: Str, at: Int) -> Event {
   Event { id, at: minute(at), traits: Map.of_pairs([("file", "x")]) }
 }
 
+fn urgent(id: Str, at: Int) -> Event { Event { ..calm(id, at), is_urgent: true } }
+
+fn as_seen(entries: [Entry]) -> List<Entry> {
+  entries.map(entry => Entry { ..entry, is_seen: true })
+}
+
 fn read_back(entries: [Entry]) -> List<Entry> { json.decode<List<Entry>>(json.encode(entries)) }
+
+fn unseen_alone(event: Event) -> Entry {
+  Entry {
+    members: [event.id],
+    representatives: [event],
+    group: none,
+    earliest: event.at,
+    latest: event.at,
+  }
+}
+
+test "an alarm is raised until it's been seen urgent" {
+  seen = fold([calm("a", 0)], one_file())
+  events = [urgent("a", 0), calm("b", 1), calm("c", 2)]
+  entries = fold(events, one_file(), seen)
+  expect outline(entries) == "c b | a"
+  expect not entries[0].is_seen and entries[1] == unseen_alone(urgent("a", 0))
+
+  // Seeing the group doesn't quiet the alarm.
+  expect fold(events, one_file(), seen + [entries[0]]) == as_seen(entries[..1]) + [entries[1]]
+
+  expect fold(events, one_file(), seen: entries) == as_seen(entries)
+  expect fold([calm("a", 0), calm("b", 1), calm("c", 2)], one_file(), seen: entries)
+    == as_seen(entries)
+}
+
+test "a seen group of one is raised with no group, at its event's present time" {
+  ways = one_file(min_size: 1)
+  seen = fold([calm("a", 0)], ways)
+  expect seen[0].group is not none
+  entries = fold([urgent("a", 9), calm("b", 5)], ways, seen)
+  expect entries
+    == [unseen_alone(urgent("a", 9)), Entry { ..unseen_alone(calm("b", 5)), group: seen[0].group }]
+}
+
+test "a seen single entry isn't raised if its event has only moved, or is gone" {
+  seen = fold([calm("a", 0)], one_file())
+  expect fold([calm("a", 9)], one_file(), seen) == as_seen(seen)
+  expect fold([urgent("b", -1)], one_file(), seen)
+    == as_seen(seen) + [unseen_alone(urgent("b", -1))]
+}
+
+test "an entry that was seen urgent stays as it was saved, however its event changes" {
+  seen = fold([urgent("a", 0)], one_file())
+  event = each(urgent("a", 9), calm("a", 9), Event { ..urgent("a", 0), traits: Map() })
+  expect fold([event], one_file(), seen) == as_seen(seen)
+}
+
+test "a seen single entry is raised beside a seen group, unless that has an urgent member too" {
+  seen = fold([calm("a", 0), calm("b", 1), calm("c", 200)], one_file())
+  expect outline(seen) == "c | b a"
+  expect fold([calm("a", 0), calm("b", 1), urgent("c", 200)], one_file(), seen)
+    == [unseen_alone(urgent("c", 200))] + as_seen(seen[1..])
+  expect fold(
+    [urgent("a", 0), calm("b", 1), urgent("c", 200)],
+    one_file(),
+    seen,
+  ) fails :urgent_in_seen_group("a")
+}
+
+test "an entry that would be raised is still refused if it repeats, overlaps or is damaged" {
+  var seen = fold([calm("a", 0)], one_file())
+  events = [urgent("a", 0)]
+  expect fold(events, one_file(), seen + seen) fails :repeated_seen_member("a")
+  expect fold(events, one_file(), seen + fold(events, one_file())) fails :repeated_seen_member("a")
+  seen[0].earliest = minute(1)
+  expect fold(events, one_file(), seen) fails :damaged_seen_entry("a")
+}
 
 test "a seen group whose members were changed in storage is refused" {
   events = [calm("a", 0), calm("b", 1)]
@@ -289,7 +362,7 @@ test "entries that were saved earlier still read back, and are accepted as seen"
   seen = fold(events[2..], [])
   entries = json.decode<List<Entry>>(saved)
   expect entries == fold(events, [by_actor(1h, 2)], seen, max_representatives: 1)
-  expect fold(events, [], seen: entries) == entries.map(entry => Entry { ..entry, is_seen: true })
+  expect fold(events, [], seen: entries) == as_seen(entries)
 }
 
 test "JSON for an entry with no members is refused" {
