@@ -104,6 +104,15 @@ pub fn fold(
   // An urgent event stands alone.
   claim if succeeds { urgent_stand_alone(result, events) }
 
+  // No alarm is missed: each urgent event is shown as new, unless the reader has seen it urgent.
+  claim if succeeds {
+    every event in events {
+      if event.is_urgent and not was_seen_urgent(event.id, seen) {
+        any entry in result { is_new_and_alone(entry, event) }
+      }
+    }
+  }
+
   // A seen entry comes back as it was.
   claim if succeeds {
     every entry in seen { result.has(Entry { ..entry, is_seen: true }) }
@@ -420,6 +429,23 @@ pub spec fn urgent_stand_alone(entries: [Entry], events: [Event]) -> Bool {
       if event.is_urgent and entry.members.has(event.id) { entry.members.size == 1 }
     }
   }
+}
+
+pub spec fn was_seen_urgent(id: Str, seen: [Entry]) -> Bool {
+  any entry in seen {
+    any shown in entry.representatives { shown.id == id and shown.is_urgent }
+  }
+}
+
+// Whether an entry is unseen, and shows just this event as it is now.
+pub spec fn is_new_and_alone(entry: Entry, event: Event) -> Bool {
+  not entry.is_seen
+    and entry.group is none
+    and entry.members.size == 1
+    and entry.members[0] == event.id
+    and identical(entry.representatives[0], event)
+    and entry.earliest == event.at
+    and entry.latest == event.at
 }
 
 pub spec fn are_intact(entries: [Entry]) -> Bool {
