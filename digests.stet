@@ -72,7 +72,8 @@ Problem is Shown {
 // ways come in order of preference.
 //
 // `seen` has entries from earlier digests. Each is returned as it was, with `is_seen` set, whether
-// or not its members are still among the events.
+// or not its members are still among the events. But if the reader saw an event alone and calm, and
+// it's now urgent, its entry is raised: it's returned as if the event had never been seen.
 pub fn fold(
   events: [Event],
   ways: [Way],
@@ -113,9 +114,18 @@ pub fn fold(
     }
   }
 
-  // A seen entry comes back as it was.
+  // A seen entry comes back as it was, unless it would hide an alarm.
   claim if succeeds {
-    every entry in seen { result.has(Entry { ..entry, is_seen: true }) }
+    every entry in seen {
+      hides_alarm(entry, events) or result.has(Entry { ..entry, is_seen: true })
+    }
+  }
+
+  // Even then, it gains and loses no members.
+  claim if succeeds {
+    every given in seen {
+      any entry in result { entry.members == given.members }
+    }
   }
 
   // Any other entry is one event, or a group that its way allows.
@@ -185,7 +195,7 @@ pub fn fold(
   fresh = unseen(events, seen)
   timeline = oldest_first(fresh)
   made = new_entries(timeline, ways, max_representatives)
-  kept = seen.map(entry => Entry { ..entry, is_seen: true })
+  kept = keep_or_raise(seen, events)
 
   prove every event in events {
     times_listed(seen, event.id) > 0 or any other in timeline { identical(other, event) }
@@ -249,7 +259,7 @@ fn is_damaged(entry: Entry) -> Bool {
   false
 }
 
-// Returns the events that no seen entry holds. Seen entries can't be changed, so it fails if
+// Returns the events that no seen entry holds. A seen entry's members are fixed, so it fails if
 // keeping them would tell of an event twice, or hide an urgent one.
 fn unseen(events: [Event], seen: [Entry]) -> List<read Event> fails Problem {
   claim succeeds == can_keep(seen, events)
@@ -313,6 +323,29 @@ fn entry_sizes(seen: [Entry]) -> Map<Str, Size> fails Problem {
   }
 
   sizes
+}
+
+// Marks each entry as seen, unless it shows one event as calm that's now urgent.
+fn keep_or_raise(seen: [Entry], events: [Event]) -> List<Entry> {
+  var alarms = Map<Str, read Event>()
+  for event in events {
+    if event.is_urgent { alarms[event.id] = event }
+  }
+
+  seen.map(entry => {
+    is_calm_and_alone = entry.members.size == 1 and not entry.representatives[0].is_urgent
+    if is_calm_and_alone and alarms.get(entry.members[0]) is some(alarm) {
+      Entry {
+        members: [alarm.id],
+        representatives: [alarm],
+        group: none,
+        earliest: alarm.at,
+        latest: alarm.at,
+      }
+    } else {
+      Entry { ..entry, is_seen: true }
+    }
+  })
 }
 
 // The id settles a tie, so that the order in which the events were given makes no difference.
@@ -435,6 +468,13 @@ pub spec fn was_seen_urgent(id: Str, seen: [Entry]) -> Bool {
   any entry in seen {
     any shown in entry.representatives { shown.id == id and shown.is_urgent }
   }
+}
+
+// Whether an entry has one member, and shows it as calm though it's now urgent.
+pub spec fn hides_alarm(entry: Entry, events: [Event]) -> Bool {
+  entry.members.size == 1
+    and not entry.representatives[0].is_urgent
+    and any event in events { event.id == entry.members[0] and event.is_urgent }
 }
 
 // Whether an entry is unseen, and shows just this event as it is now.

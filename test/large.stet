@@ -63,7 +63,11 @@ fn main() {
   _ = check("shuffled", grid, 1s * event_count, 500)
 
   unlike = List.filled_by(event_count, n => edited(n, n, n))
-  _ = check("nothing shared", unlike, 1h, 1)
+  singles = check("nothing shared", unlike, 1h, 1)
+
+  alarms = unlike.map(event => Event { ..event, is_urgent: true })
+  raised = check("all raised", alarms, 1h, 1, seen: singles)
+  if raised.any(entry => entry.is_seen) { fail WrongDigest { shape: "all raised" } }
 
   // Each of a seen entry's representatives has to be found among its members.
   one_file = List.filled_by(event_count, n => edited(n, n, 0))

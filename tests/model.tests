@@ -170,6 +170,48 @@ test "as events arrive and are read, seen entries stay, and the rest fold among 
   }
 }
 
+// Whether the reader saw this entry's one event calm, and it's now urgent.
+fn is_due_again(entry: Entry, events: [Event]) -> Bool {
+  [id] = entry.members else return false
+  entry.representatives.all(saved => not saved.is_urgent)
+    and events.any(event => event.id == id and event.is_urgent)
+}
+
+test "as events change and are read, an entry that hides an alarm counts as never seen" (
+  seed: u32,
+) {
+  var rng = random.new(seed), seen = List<Entry>()
+  ways = draw_ways(edit rng)
+  for _ in 0..6 {
+    // The ids are those of the last round, give or take a few, and all else is drawn again.
+    count = 8 + rng.below(4)
+    events = draw_events(edit rng, count)
+
+    // An urgent member of a seen group is refused, until that group is left out.
+    alarms = events.filter(event => event.is_urgent).map(event => event.id)
+    usable =
+      seen.filter(entry => entry.members.size == 1 or not entry.members.any(id => alarms.has(id)))
+    if usable != seen {
+      expect digests.fold(events, ways, seen) fails :urgent_in_seen_group(_)
+    }
+
+    entries = digests.fold(events, ways, seen: usable)
+    standing = usable.filter(entry => not is_due_again(entry, events))
+    expect entries == digests.fold(events, ways, seen: standing)
+    expect entries.filter(entry => entry.is_seen)
+      == standing.map(entry => Entry { ..entry, is_seen: true })
+
+    rest = events.filter(event => not standing.any(entry => entry.members.has(event.id)))
+    expect lines_of(entries.filter(entry => not entry.is_seen))
+      == plain_digest(rest, ways, every_stretch)
+
+    seen.clear()
+    for entry in entries {
+      if entry.is_seen or rng.below(2) == 0 { seen.push(entry) }
+    }
+  }
+}
+
 // Stet draws these itself, so they have odd texts, and times and spans at the ends of their ranges.
 test "odd events and ways fold as the model says" (drawn: List<Event>, ways: List<Way>) {
   events = List.filled_by(min(drawn.size, 20), n => Event { ..drawn[n], id: "{drawn[n].id} {n}" })
