@@ -217,10 +217,16 @@ pub fn fold(
 
   prove urgent_stand_alone(made, events)
 
+  proof new_entries_are_intact(made, events, ways, max_representatives)
+  proof members_are_kept(kept, seen, events)
+  proof raised_are_like_new(kept, seen, events, ways, max_representatives)
+
   spec new = made
   entries = newest_first(made + kept)
   prove every event in events { times_listed(entries, event.id) == 1 }
   proof unseen_groups_are_outdone(entries, new, timeline, events, ways, seen)
+  proof alarms_are_shown(entries, seen, events, ways, max_representatives)
+  proof shown_once(entries)
   entries
 }
 
@@ -327,8 +333,16 @@ fn entry_sizes(seen: [Entry]) -> Map<Str, Size> fails Problem {
 
 // Marks each entry as seen, unless it shows one event as calm that's now urgent.
 fn keep_or_raise(seen: [Entry], events: [Event]) -> List<Entry> {
+  claim are_kept_or_raised(result, seen, events)
+
   var alarms = Map<Str, read Event>()
-  for event in events {
+  for at, event in events {
+    invariant every id, alarm in alarms {
+      alarm.id == id and alarm.is_urgent and any other in events { identical(other, alarm) }
+    }
+
+    invariant every other in events[..at] { not other.is_urgent or alarms.has(other.id) }
+
     if event.is_urgent { alarms[event.id] = event }
   }
 
