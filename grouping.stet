@@ -56,6 +56,7 @@ internal fn bundle_all(events: [read Event], ways: [Way]) -> List<Bundle> {
     bundles.push(Bundle { way: pick.way, members })
   }
 
+  // No way offers a group any more, so the events that are left can only stand alone.
   proof no_group_is_left(bundles, windows, events, ways, is_placed)
   for position in 0..events.size {
     invariant every other in 0..events.size {

@@ -122,6 +122,7 @@ fn add_from(edit nodes: [Node], slot: Size, points: Int) {
   spec leaves = leaves_of(nodes)
   proof scores_shift(leaves_of(old nodes), leaves, slot, points)
   while at > 1 {
+    // The climb changes no leaf.
     invariant 1 <= at < nodes.size and nodes.size == old nodes.size and leaves_of(nodes) == leaves
     invariant is_joined_except(nodes, at / 2)
 

@@ -171,6 +171,7 @@ fn measure_run(
       is_first_reaching(first_reaching[first_slot + done] - first_slot, done, alike, events, span)
     }
 
+    // Neither end of the window ever has to move back.
     invariant first == 0 or at == alike.size or not reaches(first - 1, at, alike, events, span)
     invariant end == 0 or at == alike.size or reaches(at, end - 1, alike, events, span)
 

@@ -323,7 +323,5 @@ proof fn shown_once(entries: [Entry]) {
     }
   } by {
     prove times_listed(entries[..later], id) >= entries[earlier].members.count_of(id)
-    prove times_listed(entries, id)
-      >= times_listed(entries[..later], id) + entry.members.count_of(id)
   }
 }
