@@ -183,7 +183,7 @@ test "an entry that's given twice as seen is refused" {
   expect fold([], [], seen + seen) fails :repeated_seen_member("1")
 }
 
-// The tests from here on mostly have one way, and events whose traits are all alike.
+// The tests of alarms and damage have one way, and events whose traits are all alike.
 fn one_file(min_size: MinSize = 2) -> List<Way> {
   [Way { name: "one file", shared: ["file"], span: 1h, min_size }]
 }

@@ -256,6 +256,7 @@ proof fn members_are_kept(kept: [Entry], seen: [Entry], events: [Event]) {
   if kept.size > 0 { members_are_kept(kept[1..], seen[1..], events) }
 }
 
+// An entry that's raised meets every rule for a new one.
 proof fn raised_are_like_new(
   kept: [Entry],
   seen: [Entry],
@@ -283,6 +284,7 @@ proof fn new_entries_are_intact(made: [Entry], events: [Event], ways: [Way], lim
   claim are_intact(made)
 }
 
+// An urgent event is alone in some entry, and if that one is seen, it hides no alarm.
 proof fn alarms_are_shown(
   entries: [Entry],
   seen: [Entry],
