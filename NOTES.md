@@ -12,10 +12,14 @@ None.
 6. Every entry that I get back, seen or new, is represented only by its own members, each once. With the count of the others they add up to all of them.
 7. No entry that the package made, in this version or an earlier one, is refused as damaged.
 8. An event that turns urgent after I saw it alone is shown to me again, until I've seen it urgent.
+9. A new group's tally tells the truth: it lists each of its members' values once, with the right number, and nothing else.
+10. No new group has fewer different values than its way asks for.
 
 ## Other rules
 - Times that are equal are ordered by id, byte by byte, with the greater id counting as newer.
 - A way whose minimum is 1 makes groups of one from the events that no larger group took.
 - Two ways may have the same name, such as "3 in five minutes" and "10 in a day" for the same traits.
-- A seen entry that isn't raised keeps its place in the order by its newest member, and keeps the representatives that it had, even if the events, the ways or the limit on representatives have changed since.
+- A way that shares its counted trait, and asks for more than one value of it, is accepted and makes no groups.
+- A seen entry that isn't raised keeps its place in the order by its newest member, and keeps the representatives and the tally that it had, even if the events, the ways or the limit on representatives have changed since.
 - Seen entries are checked before any is raised. So one that's damaged, or is given beside the entry that it was raised as, is refused even though its event is urgent.
+- A seen entry of one member that has a tally and no group isn't refused for that, though the package never makes one.
