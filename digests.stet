@@ -5,6 +5,7 @@ pub module
 import json { Json }
 import ./grouping { Bundle }
 import ./representatives { choose }
+import ./tallies { tally_of }
 import ./windows { Rival }
 
 part proofs/digests
@@ -19,10 +20,26 @@ pub type RepresentativeLimit = Int where it >= 1
 
 // One way that events may be grouped. A group's members have the same value for each trait in
 // `shared`, the newest is at most `span` after the oldest, and there are at least `min_size`.
-pub data Way { name: Text, shared: List<Text>, span: Span, min_size: MinSize = 2 }
+pub data Way {
+  name: Text,
+  shared: List<Text>,
+  span: Span,
+  min_size: MinSize = 2,
+  counted: Counted? = none,
+}
+
+// A trait whose values a way counts, such as "actor". Each of a group's members has to have it.
+pub data Counted { name: Text }
 
 // Why an entry's members are together: the way's name, and their values of its shared traits.
 pub data Group { way: Text, shared: Map<Text, Text> }
+
+// A counted trait's name, and each value that a group's members have for it. The value with most
+// members comes first, and of two with as many, the one whose newest member is newer.
+pub data Tally { name: Text, values: List<ValueCount> }
+
+// The count is any Int, so that a damaged entry still reads back, and `fold` can say which it is.
+pub data ValueCount { value: Text, count: Int }
 
 // One line of a digest.
 pub data Entry {
@@ -32,6 +49,7 @@ pub data Entry {
   earliest: Moment,
   latest: Moment,
   is_seen: Bool = false,
+  tally: Tally? = none,  // Only a group whose way counts a trait has one.
 } where 1 <= representatives.size <= members.size
 
 // A caller has to keep seen entries from one digest to the next.
@@ -419,12 +437,14 @@ fn entry_of(
 
   positions = bundle.members.reversed()
   newest = timeline[positions[0]]
+  counted: Str? = if bundle.way is some(way) { ways[way].counted?.name } else { none }
   entry = Entry {
     members: positions.map(position => timeline[position].id),
     representatives: choose(timeline, positions, limit),
     group: bundle.way.map(way => group_of(newest, ways[way])),
     earliest: timeline[bundle.members[0]].at,
     latest: newest.at,
+    tally: counted.map(name => tally_of(timeline, positions, name)),
   }
 
   proof ids_are_counted(entry.members, bundle.members, timeline)
@@ -461,6 +481,9 @@ pub spec fn may_share(a: Event, b: Event, way: Way) -> Bool {
   not a.is_urgent
     and not b.is_urgent
     and (a.at - b.at).abs() <= way.span
+    and (if way.counted is some(counted) {
+      a.traits.has(counted.name) and b.traits.has(counted.name)
+    })
     and every name in way.shared {
       a.traits.has(name) and a.traits.get(name) == b.traits.get(name)
     }

@@ -2,8 +2,8 @@
 // oldest first.
 import ./digests { Event, Way, may_share }
 import ./windows {
-  Rival, Window, Windows, are_ascending, is_free_group, is_group, is_in_time_order, left_in_window,
-  starts_with_window,
+  Rival, Window, Windows, are_ascending, is_free_group, is_group, is_in_time_order, lacks_counted,
+  left_in_window, starts_with_window,
 }
 
 part proofs/grouping
@@ -169,6 +169,7 @@ fn remove_all(edit windows: [Windows], positions: [Size]) {
 
 fn is_in_window(event: Event, opener: Event, way: Way) -> Bool {
   not event.is_urgent
+    and not lacks_counted(event, way)
     and 0s <= event.at - opener.at <= way.span
     and way.shared.all(
       name => event.traits.has(name) and event.traits.get(name) == opener.traits.get(name)

@@ -210,7 +210,7 @@ fn by_shared_values(events: [read Event], way: Way) -> Map<List<Str>, List<Size>
   for position, event in events {
     invariant are_runs(positions, events, way, position)
 
-    if event.is_urgent { continue }
+    if event.is_urgent or lacks_counted(event, way) { continue }
     values = shared_values(event, way) else continue
     positions.get_or_insert(values, []).push(position)
   }
@@ -218,7 +218,11 @@ fn by_shared_values(events: [read Event], way: Way) -> Map<List<Str>, List<Size>
   positions
 }
 
-// Returns none if the event lacks one of the way's traits.
+internal fn lacks_counted(event: Event, way: Way) -> Bool {
+  way.counted is some(counted) and not event.traits.has(counted.name)
+}
+
+// Returns none if the event lacks one of the way's shared traits.
 fn shared_values(event: Event, way: Way) -> List<Str>? {
   claim (result is not none) == every name in way.shared { event.traits.has(name) }
   claim if result is some(values) { values == values_of(event, way) }

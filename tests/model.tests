@@ -1,11 +1,15 @@
 // Compares the package with a slow, plain reading of SPEC.md, which calls none of its code.
-import digests { Entry, Event, Way }
+import digests { Counted, Entry, Event, Tally, ValueCount, Way }
 import random
 
 // What's compared of an entry: its way's name, and its members, newest first.
 data Line { way: Text?, members: List<Text> }
 
 fn is_eligible(group: [Event], way: Way) -> Bool {
+  if way.counted is some(counted) {
+    if group.any(event => not event.traits.has(counted.name)) { return false }
+  }
+
   group.size >= way.min_size
     and group.all(
       a => not a.is_urgent and group.all(b => {
@@ -89,7 +93,12 @@ fn draw_ways(edit rng: random.Rng) -> List<Way> {
   for n in 0..1 + rng.below(4) {
     var shared = List<Text>()
     for _ in 0..rng.below(3) { shared.push(trait_names[rng.below(trait_names.size)]) }
-    ways.push(Way { name: "way {n}", shared, span: 1m * rng.below(12), min_size: 1 + rng.below(4) })
+    var way = Way { name: "way {n}", shared, span: 1m * rng.below(12), min_size: 1 + rng.below(4) }
+    if rng.below(2) == 0 {
+      way.counted = Counted { name: trait_names[rng.below(trait_names.size)] }
+    }
+
+    ways.push(way)
   }
 
   ways
@@ -119,6 +128,18 @@ test "the order in which events are given makes no difference" (seed: u32) {
   expect digests.fold(events, ways) == before
 }
 
+// The members come newest first.
+fn plain_tally(members: [Event], name: Str) -> Tally {
+  all_values = members.filter_map(member => member.traits.get(name))
+  var values = List<ValueCount>()
+  for value in all_values {
+    values.push_unique(ValueCount { value, count: all_values.count(other => other == value) })
+  }
+
+  values.sort_by(listed => (-listed.count, all_values.find(listed.value) else panic("it's there")))
+  Tally { name, values }
+}
+
 test "an entry's details are those of its members" (seed: u32) {
   var rng = random.new(seed)
   events = draw_events(edit rng, 30)
@@ -128,6 +149,9 @@ test "an entry's details are those of its members" (seed: u32) {
     members = entry.members.flat_map(id => events.filter(event => event.id == id))
     expect entry.earliest == members.map(member => member.at).min()
     expect entry.latest == members.map(member => member.at).max()
+
+    counted = ways.first_where(way => way.name == entry.group?.way)?.counted?.name
+    expect entry.tally == counted.map(name => plain_tally(members, name))
 
     var unlike = List<Event>()
     for member in members {
