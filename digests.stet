@@ -68,6 +68,17 @@ pub fn Entry.other_count(self) -> Size {
   @members.size - @representatives.size
 }
 
+// Returns how many of the tally's values no representative has, or none if there's no tally.
+pub fn Entry.other_value_count(self) -> Size? {
+  tally = try @tally
+  var shown = Set<Str>()
+  for event in @representatives {
+    if event.traits.get(tally.name) is some(value) { shown.add(value) }
+  }
+
+  tally.values.count(listed => not shown.has(listed.value))
+}
+
 // Each of these holds an event's id.
 pub type Problem =
   | repeated_event(Text)
@@ -440,7 +451,7 @@ fn entry_of(
   counted: Str? = if bundle.way is some(way) { ways[way].counted?.name } else { none }
   entry = Entry {
     members: positions.map(position => timeline[position].id),
-    representatives: choose(timeline, positions, limit),
+    representatives: choose(timeline, positions, counted, limit),
     group: bundle.way.map(way => group_of(newest, ways[way])),
     earliest: timeline[bundle.members[0]].at,
     latest: newest.at,

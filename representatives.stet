@@ -1,13 +1,16 @@
 // Chooses the members that an entry shows.
 import ./digests { Event, RepresentativeLimit, are_newest_unlike, is_accounted_for, is_older }
+import ./tallies { counted_value }
 
 part proofs/representatives
 
 // Returns copies of the first few members that differ in some trait. If Ann edited a file three
-// times and Bo did once, the caller can then write "Ann and Bo", and not "Ann, Ann and Ann".
+// times and Bo did once, the caller can then write "Ann and Bo", and not "Ann, Ann and Ann". If
+// a trait is counted, they have to differ in that one.
 internal fn choose(
   events: [read Event],
   members: [Size],
+  counted: Str?,
   limit: RepresentativeLimit,
 ) -> List<Event> {
   proved require events.all_distinct(event => event.id),
@@ -46,7 +49,7 @@ internal fn choose(
     }
 
     if chosen.size == limit { break }
-    traits = sorted_traits(events[position])
+    traits = compared_traits(events[position], counted)
     prove every event in chosen {
       every key in shown {
         if lists_traits(key, event) { (key == traits) == (event.traits == events[position].traits) }
@@ -65,6 +68,11 @@ internal fn choose(
   }
 
   chosen
+}
+
+fn compared_traits(event: Event, counted: Str?) -> List<(Str, Str)> {
+  name = counted else return sorted_traits(event)
+  [(name, counted_value(event, name))]
 }
 
 fn sorted_traits(event: Event) -> List<(Str, Str)> {

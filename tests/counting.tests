@@ -68,3 +68,23 @@ test "a seen group of one is raised with no group and no tally" {
   [raised] = digests.fold([alarm], ways, seen) else panic("expected one entry")
   expect not raised.is_seen and raised.group is none and raised.tally is none
 }
+
+// Writes an entry's representatives and its counts, as in "g d +5, +2 values".
+fn shown(entry: Entry) -> Text {
+  events = "{entry.representatives.map(event => event.id).join(" ")} +{entry.other_count()}"
+  if entry.other_value_count() is some(count) { "{events}, +{count} values" } else { events }
+}
+
+test "a group with a tally is represented by the newest member of each value" {
+  expect shown(digests.fold(seven_comments(), [one_file()], max_representatives: 2)[0])
+    == "g d +5, +2 values"
+  expect shown(digests.fold(seven_comments(), [one_file()], max_representatives: 9)[0])
+    == "g d c b +3, +0 values"
+}
+
+test "an entry with no counted trait has no tally, and no count of other values" {
+  entries =
+    digests.fold(seven_comments(), [Way { ..one_file(), counted: none }], max_representatives: 2)
+  expect outline(entries) == "g f e d c b a" and shown(entries[0]) == "g f +5"
+  expect shown(digests.fold(seven_comments()[..1], [one_file()])[0]) == "a +0"
+}

@@ -155,11 +155,18 @@ test "an entry's details are those of its members" (seed: u32) {
 
     var unlike = List<Event>()
     for member in members {
-      if unlike.all(other => other.traits != member.traits) { unlike.push(member) }
+      is_repeat = if counted is some(name) {
+        unlike.any(other => other.traits.get(name) == member.traits.get(name))
+      } else {
+        unlike.any(other => other.traits == member.traits)
+      }
+
+      if not is_repeat { unlike.push(member) }
     }
 
     expect entry.representatives == unlike.first_items(limit)
     expect entry.other_count() == members.count(member => not entry.representatives.has(member))
+    expect entry.other_value_count() == counted.map(_ => max(unlike.size - limit, 0))
 
     group = entry.group else continue
     way = ways.first_where(way => way.name == group.way) else panic("no such way")
