@@ -5,7 +5,7 @@ pub module
 import json { Json }
 import ./grouping { Bundle }
 import ./representatives { choose }
-import ./tallies { tally_of }
+import ./tallies { contradicts, tally_of }
 import ./windows { Rival }
 
 part proofs/digests
@@ -280,6 +280,7 @@ fn is_damaged(entry: Entry) -> Bool {
   claim result == not is_intact(entry)
 
   if entry.earliest > entry.latest { return true }
+  if entry.tally is some(tally) and contradicts(tally, entry) { return true }
   if entry.members.size > 1 {
     if entry.group is none or entry.representatives.any(event => event.is_urgent) { return true }
   }

@@ -1,5 +1,6 @@
 // Ways that count a trait, and the tallies of their groups.
 import digests { Counted, Entry, Event, Tally, Way }
+import json
 import ../samples { edited, minute }
 
 fn one_file() -> Way {
@@ -87,4 +88,105 @@ test "an entry with no counted trait has no tally, and no count of other values"
     digests.fold(seven_comments(), [Way { ..one_file(), counted: none }], max_representatives: 2)
   expect outline(entries) == "g f e d c b a" and shown(entries[0]) == "g f +5"
   expect shown(digests.fold(seven_comments()[..1], [one_file()])[0]) == "a +0"
+}
+
+// Callers have saved tallies in this form. It's the seven comments' group, with a limit of 2.
+const saved_group = `
+  {
+    "members": ["g", "f", "e", "d", "c", "b", "a"],
+    "representatives": [
+      {
+        "id": "g",
+        "at": "1970-01-01T00:06:00.000Z",
+        "traits": {"actor": "Ann", "file": "x", "text": "comment 6"},
+        "is_urgent": false
+      },
+      {
+        "id": "d",
+        "at": "1970-01-01T00:03:00.000Z",
+        "traits": {"actor": "Cy", "file": "x", "text": "comment 3"},
+        "is_urgent": false
+      }
+    ],
+    "group": {"way": "one file", "shared": {"file": "x"}},
+    "earliest": "1970-01-01T00:00:00.000Z",
+    "latest": "1970-01-01T00:06:00.000Z",
+    "is_seen": false,
+    "tally": {
+      "name": "actor",
+      "values": [
+        {"value": "Ann", "count": 3},
+        {"value": "Bo", "count": 2},
+        {"value": "Cy", "count": 1},
+        {"value": "Di", "count": 1}
+      ]
+    }
+  }
+  `
+
+test "a tally is saved with its entry" {
+  [group] = digests.fold(seven_comments(), [one_file()], max_representatives: 2)
+    else panic("expected one entry")
+  expect json.decode<Entry>(json.encode(group)) == group
+  expect json.decode<Entry>(saved_group) == group
+}
+
+test "a seen tally comes back as saved, even if the ways have changed or it's in another order" {
+  var group = json.decode<Entry>(saved_group)
+  if each(false, true) and edit group.tally is some(tally) { tally.values.reverse() }
+  ways = [Way { ..one_file(), counted: each(none, Counted { name: "text" }) }]
+  expect digests.fold(seven_comments(), ways, seen: [group]) == [Entry { ..group, is_seen: true }]
+  expect digests.fold([], [], seen: [group]) == [Entry { ..group, is_seen: true }]
+}
+
+type Damage =
+  | too_many
+  | too_few
+  | zero
+  | negative
+  | overflowing
+  | repeated_value
+  | shown_value_renamed
+  | no_values
+  | trait_renamed
+  | value_shown_twice
+
+test "a seen entry whose tally contradicts it reads back, but is refused" {
+  var entry = json.decode<Entry>(saved_group)
+  edit tally = entry.tally else panic("it has a tally")
+  match each(Damage.all) {
+    :too_many => tally.values[0].count = 4
+    :too_few => tally.values[0].count = 2
+    :zero => {
+      tally.values[1].count = 3
+      tally.values[3].count = 0
+    }
+    :negative => {
+      tally.values[0].count = -1
+      tally.values[1].count = 6
+    }
+    // These would add up to 7 if the sum wrapped.
+    :overflowing => {
+      tally.values[0].count = 8
+      tally.values[1].count = Int.max_value()
+      tally.values[2].count = Int.max_value()
+    }
+    :repeated_value => tally.values[3].value = "Bo"
+    :shown_value_renamed => tally.values[2].value = "Zed"
+    :no_values => tally.values.clear()
+    :trait_renamed => tally.name = "author"
+    :value_shown_twice => entry.representatives[1].traits["actor"] = "Ann"
+  }
+
+  seen = json.decode<List<Entry>>(json.encode([entry]))
+  expect seen == [entry]
+  expect digests.fold([], [one_file()], seen) fails :damaged_seen_entry("g")
+}
+
+test "a seen group of one whose tally is damaged is refused, and not raised" {
+  ways = [Way { ..one_file(), min_size: 1 }]
+  var seen = digests.fold([edited("a", 0, "Ann", "x")], ways)
+  seen[0].representatives[0].traits["actor"] = "Bo"
+  alarm = Event { ..edited("a", 0, "Ann", "x"), is_urgent: true }
+  expect digests.fold([alarm], ways, seen) fails :damaged_seen_entry("a")
 }
