@@ -1,6 +1,6 @@
-// A row of scores that always knows its highest, while whole runs of them are lowered.
+// A row of scores that always knows its highest, while whole runs of them are moved.
 //
-// It's a segment tree over the differences between neighboring scores. Lowering a run changes only
+// It's a segment tree over the differences between neighboring scores. Moving a run changes only
 // the differences at its two ends, so it takes logarithmic time however long the run is.
 
 part proofs/scoreboard
@@ -97,6 +97,12 @@ internal fn Scoreboard.retire(edit self, slot: Size, lower_from: Size) {
   @nodes[@nodes.size / 2 + slot].leader = none
   proof scores_shift(leaves_of(before), leaves_of(@nodes), slot, 0)
   add_from(edit @nodes, slot, 1)
+}
+
+// Adds points to each slot in `first..end`.
+internal fn Scoreboard.add(edit self, first: Size, end: Size, points: Int) {
+  add_from(edit @nodes, first, points)
+  if end < @nodes.size / 2 { add_from(edit @nodes, end, -points) }
 }
 
 // Adds points to a slot, and to all those after it. It works out each node above that slot afresh.

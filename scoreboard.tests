@@ -22,6 +22,17 @@ test "it agrees with a plain list" (rows: List<(Small, Small)>, picks: List<(u8,
   }
 }
 
+test "points are added to a run of slots, even one that ends with the last" {
+  var board = Scoreboard.new(List.filled_by(4, slot => Standing { score: 0, rank: slot }))
+  board.add(1, 3, 1)
+  expect board.leader() == Standing { score: 1, rank: 1 }
+  board.add(0, 2, -1)
+  expect board.leader() == Standing { score: 1, rank: 2 }
+  board.add(3, 4, 1)
+  board.add(3, 4, 1)
+  expect board.leader() == Standing { score: 2, rank: 3 }
+}
+
 fn plain_leader(slots: [Standing?]) -> Standing? {
   running = slots.filter_map(slot => slot)
   running.min_by(standing => (-standing.score, standing.rank))
