@@ -28,8 +28,9 @@ pub data Way {
   counted: Counted? = none,
 }
 
-// A trait whose values a way counts, such as "actor". Each of a group's members has to have it.
-pub data Counted { name: Text }
+// A trait whose values a way counts, such as "actor". Each of a group's members has to have it,
+// and between them they have at least `min_values` different values.
+pub data Counted { name: Text, min_values: MinSize = 1 }
 
 // Why an entry's members are together: the way's name, and their values of its shared traits.
 pub data Group { way: Text, shared: Map<Text, Text> }

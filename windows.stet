@@ -4,8 +4,13 @@
 // after it. Any group that can't be made larger is what's left of its oldest member's window, so
 // it's enough to keep a count for each window. Events are named by their positions in one list,
 // which is oldest first.
+//
+// A window never gains a value of the way's counted trait, so one that has too few is closed for
+// good. Its events stay in any other windows that hold them.
 import ./digests { Event, Span, Way, may_share }
 import ./scoreboard { Scoreboard, Standing, passes }
+import ./tallies { counted_value }
+import ./variety { Variety }
 
 part proofs/windows
 
@@ -21,6 +26,9 @@ pub type Windows {
   // For each slot, this is the first slot whose window reaches it.
   first_reaching: List<Size>,
   sizes: Scoreboard,
+
+  // This is none unless the way asks for several values.
+  variety: Variety?,
 
   // The claims need to know what these are the windows of. The program doesn't store it.
   pub readonly events: ProofOnly<List<Event>>,
@@ -76,21 +84,23 @@ internal fn Windows.new(events: [read Event], way: Way) -> Windows {
   proof all_groups_are_in(lineup, runs, events, way)
   proof slots_differ(lineup, first_reaching, events, way)
   slot_of = slots_by_position(lineup, events.size)
-  scoreboard = Scoreboard.new(sizes)
+  var scoreboard = Scoreboard.new(sizes), variety = variety_of(events, way, lineup, first_reaching)
   spec none_removed = events.map(_ => false)
   proof first_scores(scoreboard, sizes, lineup, first_reaching, none_removed)
+  if edit variety is some(of_values) { close_short(edit scoreboard, edit of_values) }
   Windows {
     lineup,
     slot_of,
     first_reaching,
     sizes: scoreboard,
+    variety,
     events: proof_only(events),
     way: proof_only(way),
     is_removed: proof_only(none_removed),
   }
 }
 
-// Returns the window with the most events left. Of several, it's the one that starts first.
+// Returns the open window with the most events left. Of several, it's the one that starts first.
 internal fn Windows.largest(self) -> Window? {
   claim never panics
   claim if result is some(window) { @is_open(window) }
@@ -129,10 +139,28 @@ internal fn Windows.remove(edit self, position: Size) {
   claim @is_removed == (old @is_removed).with_item_at(position, true)
 
   spec is_removed = @is_removed.with_item_at(position, true)
-  if @slot_of[position] is some(slot) { @sizes.retire(slot, lower_from: @first_reaching[slot]) }
+  if @slot_of[position] is some(slot) {
+    @sizes.retire(slot, lower_from: @first_reaching[slot])
+    if edit @variety is some(variety) {
+      variety.remove(slot)
+      close_short(edit @sizes, edit variety)
+    }
+  }
 
   proof removal_is_counted(@lineup, @slot_of, @first_reaching, @is_removed, position)
   @is_removed = proof_only(is_removed)
+}
+
+fn variety_of(events: [read Event], way: Way, lineup: [Size], first_reaching: [Size]) -> Variety? {
+  counted = try way.counted
+  if counted.min_values == 1 { return none }
+  values = lineup.map(position => counted_value(events[position], counted.name))
+  Variety.new(values, first_reaching, counted.min_values)
+}
+
+// Closes each window that has too few values.
+fn close_short(edit sizes: Scoreboard, edit variety: Variety) {
+  while variety.next_short() is some(slot) { sizes.retire(slot, lower_from: slot) }
 }
 
 // For each of a run of alike events, adds the first slot that reaches it, and its window's size.

@@ -1,10 +1,20 @@
 // Ways that count a trait, and the tallies of their groups.
-import digests { Counted, Entry, Event, Tally, Way }
+import digests { Counted, Entry, Event, MinSize, Tally, Way }
 import json
 import ../samples { edited, minute }
 
-fn one_file() -> Way {
-  Way { name: "one file", shared: ["file"], span: 1h, counted: Counted { name: "actor" } }
+fn one_file(min_values: MinSize = 2) -> Way {
+  Way {
+    name: "one file",
+    shared: ["file"],
+    span: 1h,
+    counted: Counted { name: "actor", min_values },
+  }
+}
+
+fn one_person() -> Way {
+  counted = Counted { name: "file", min_values: 2 }
+  Way { name: "one person", shared: ["actor"], span: 1h, counted }
 }
 
 // Writes each entry's members and any tally, as in "c b (Bo 1, Ann 1) | a".
@@ -49,19 +59,23 @@ test "an event that lacks the counted trait isn't grouped that way, but may be a
     if event.id < "e" { Event { ..event, traits: Map.of_pairs([("file", "x")]) } } else { event }
   })
 
-  expect outline(digests.fold(events, [one_file()])) == "g f e (Ann 3) | d | c | b | a"
+  way = one_file(min_values: 1)
+  expect outline(digests.fold(events, [way])) == "g f e (Ann 3) | d | c | b | a"
 
   quick = Way { name: "quick", shared: ["file"], span: 1m }
-  expect outline(digests.fold(events, [one_file(), quick])) == "g f e (Ann 3) | d c | b a"
+  expect outline(digests.fold(events, [way, quick])) == "g f e (Ann 3) | d c | b a"
 }
 
 test "a counted trait that's also shared has one value in each group" {
-  way = Way { ..one_file(), shared: ["file", "actor"] }
+  var way = Way { ..one_file(min_values: 1), shared: ["file", "actor"] }
   expect outline(digests.fold(seven_comments(), [way])) == "g f e (Ann 3) | d | c | b a (Bo 2)"
+
+  way.counted = Counted { name: "actor", min_values: 2 }
+  expect outline(digests.fold(seven_comments(), [way])) == "g | f | e | d | c | b | a"
 }
 
 test "a seen group of one is raised with no group and no tally" {
-  ways = [Way { ..one_file(), min_size: 1 }]
+  ways = [Way { ..one_file(min_values: 1), min_size: 1 }]
   seen = digests.fold([edited("a", 0, "Ann", "x")], ways)
   expect outline(seen) == "a (Ann 1)" and seen[0].group is not none
 
@@ -184,9 +198,76 @@ test "a seen entry whose tally contradicts it reads back, but is refused" {
 }
 
 test "a seen group of one whose tally is damaged is refused, and not raised" {
-  ways = [Way { ..one_file(), min_size: 1 }]
+  ways = [Way { ..one_file(min_values: 1), min_size: 1 }]
   var seen = digests.fold([edited("a", 0, "Ann", "x")], ways)
   seen[0].representatives[0].traits["actor"] = "Bo"
   alarm = Event { ..edited("a", 0, "Ann", "x"), is_urgent: true }
   expect digests.fold([alarm], ways, seen) fails :damaged_seen_entry("a")
+}
+
+// Edits of one file, whose ids are "a", "b" and so on.
+fn edits(actors_and_times: [(Str, Int)]) -> List<Event> {
+  List.filled_by(actors_and_times.size, n => {
+    (actor, at) = actors_and_times[n]
+    edited("abcdefg"[n..n + 1], at, actor, "x")
+  })
+}
+
+test "a candidate with too few values doesn't block a smaller group of its way" {
+  events = edits([("Ann", 0), ("Ann", 1), ("Ann", 2), ("Ann", 100), ("Bo", 160)])
+  entries = digests.fold(events, [one_file()])
+  expect outline(entries) == "e d (Bo 1, Ann 1) | c | b | a"
+  expect shown(entries[0]) == "e d +0, +0 values"
+}
+
+test "the minimum of values is 1 unless it's given" {
+  events = edits([("Ann", 0), ("Ann", 1), ("Ann", 2), ("Ann", 100), ("Bo", 160)])
+  entries = digests.fold(events, [Way { ..one_file(), counted: Counted { name: "actor" } }])
+  expect outline(entries) == "e d (Bo 1, Ann 1) | c b a (Ann 3)"
+  expect shown(entries[1]) == "c +2, +0 values"
+}
+
+test "a candidate with too few values doesn't block a smaller group of another way" {
+  events = edits([("Ann", 0), ("Ann", 1), ("Ann", 2)]) + [edited("d", 62, "Ann", "y")]
+  expect outline(digests.fold(events, [one_file(), one_person()])) == "d c (y 1, x 1) | b | a"
+}
+
+test "an event that's already taken doesn't help a group to its minimum of values" {
+  events = edits([("Ann", 0), ("Ann", 1), ("Bo", 2)])
+    + [edited("d", 3, "Bo", "y"), edited("e", 4, "Bo", "z")]
+  by_person = digests.fold(events, [one_person(), one_file()])
+  expect outline(by_person) == "e d c (z 1, y 1, x 1) | b | a"
+  expect by_person[0].tally?.name == "file"
+
+  by_file = digests.fold(events, [one_file(), one_person()])
+  expect outline(by_file) == "e d (z 1, y 1) | c b a (Ann 2, Bo 1)"
+  expect shown(by_file[1]) == "c b +1, +0 values"
+}
+
+test "an urgent event or a missing value doesn't help either, but an empty value does" {
+  var events = edits([("Ann", 0), ("Ann", 1), ("Bo", 2), ("", 3)])
+  events[2].is_urgent = true
+  expect outline(digests.fold(events, [one_file()])) == "d b a (Ann 2,  1) | c"
+
+  _ = events[3].traits.swap_remove("actor")
+  expect outline(digests.fold(events, [one_file()])) == "d | c | b | a"
+}
+
+test "a seen event doesn't help a group to its minimum of values" {
+  seen = [json.decode<Entry>(saved_group)]
+  newcomers = [edited("h", 7, "Ed", "x"), edited("i", 8, "Ed", "x")]
+  events = seven_comments().first_items(each(0, 7)) + newcomers
+  entries = digests.fold(events, [one_file()], seen)
+  expect outline(entries) == "i | h | g f e d c b a (Ann 3, Bo 2, Cy 1, Di 1)"
+  expect entries[2].is_seen and shown(entries[2]) == "g d +5, +2 values"
+}
+
+test "the largest group has the most events, and not the most values" {
+  events = edits([("Cy", 0), ("Di", 1), ("Bo", 60), ("Ann", 118), ("Ann", 119), ("Ann", 120)])
+  expect outline(digests.fold(events, [one_file()])) == "f e d c (Ann 3, Bo 1) | b a (Di 1, Cy 1)"
+}
+
+test "a minimum of values that nothing could meet makes no groups" {
+  entries = digests.fold(seven_comments(), [one_file(min_values: each(5, Int.max_value()))])
+  expect outline(entries) == "g | f | e | d | c | b | a"
 }

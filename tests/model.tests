@@ -8,6 +8,8 @@ data Line { way: Text?, members: List<Text> }
 fn is_eligible(group: [Event], way: Way) -> Bool {
   if way.counted is some(counted) {
     if group.any(event => not event.traits.has(counted.name)) { return false }
+    values = Set.of(group.filter_map(event => event.traits.get(counted.name)))
+    if values.size < counted.min_values { return false }
   }
 
   group.size >= way.min_size
@@ -56,7 +58,8 @@ fn every_subset(events: [Event], _way: Way) -> List<List<Event>> {
 
 // For inputs that have too many subsets: each event, with all the later ones that could join it.
 fn every_stretch(events: [Event], way: Way) -> List<List<Event>> {
-  of_pairs = Way { ..way, min_size: 1 }
+  var of_pairs = Way { ..way, min_size: 1 }
+  if edit of_pairs.counted is some(counted) { counted.min_values = 1 }
   List.filled_by(
     events.size,
     at => events[at..].filter(event => is_eligible([events[at], event], of_pairs)),
@@ -95,7 +98,8 @@ fn draw_ways(edit rng: random.Rng) -> List<Way> {
     for _ in 0..rng.below(3) { shared.push(trait_names[rng.below(trait_names.size)]) }
     var way = Way { name: "way {n}", shared, span: 1m * rng.below(12), min_size: 1 + rng.below(4) }
     if rng.below(2) == 0 {
-      way.counted = Counted { name: trait_names[rng.below(trait_names.size)] }
+      name = trait_names[rng.below(trait_names.size)]
+      way.counted = Counted { name, min_values: 1 + rng.below(3) }
     }
 
     ways.push(way)
