@@ -1,6 +1,6 @@
 // Folds large inputs whose digests are known, in the shapes that would be slowest for a search that
 // started again after each group.
-import digests { Entry, Event, RepresentativeLimit, Way }
+import digests { Counted, Entry, Event, MinSize, RepresentativeLimit, Way }
 import random
 
 const event_count = 250_000
@@ -25,6 +25,21 @@ fn ways(span: Duration) -> List<Way> {
   ]
 }
 
+fn fold_in_time(
+  shape: Str,
+  events: [Event],
+  of_ways: [Way],
+  seen: [Entry] = [],
+  max_representatives: RepresentativeLimit = 3,
+) -> List<Entry> {
+  start = Clock.monotonic()
+  entries = digests.fold(events, of_ways, seen, max_representatives)
+  elapsed = Clock.monotonic() - start
+  Console.print("{shape}: {entries.size} entries in {elapsed}")
+  if elapsed > time_limit { fail TooSlow { shape } }
+  entries
+}
+
 // Fails unless the events fold into entries that all have `size` members, within the time limit.
 fn check(
   shape: Str,
@@ -34,16 +49,61 @@ fn check(
   seen: [Entry] = [],
   max_representatives: RepresentativeLimit = 3,
 ) -> List<Entry> {
-  start = Clock.monotonic()
-  entries = digests.fold(events, ways(span), seen, max_representatives)
-  elapsed = Clock.monotonic() - start
-  Console.print("{shape}: {entries.size} entries in {elapsed}")
-  if elapsed > time_limit { fail TooSlow { shape } }
+  entries = fold_in_time(shape, events, ways(span), seen, max_representatives)
   if entries.size * size != events.size or entries.any(entry => entry.members.size != size) {
     fail WrongDigest { shape }
   }
 
   entries
+}
+
+fn counting(shared: Str, name: Str, span: Duration, min_values: MinSize) -> Way {
+  Way { name: "by {shared}", shared: [shared], span, counted: Counted { name, min_values } }
+}
+
+// Fails unless there are this many groups, each with these numbers in its tally, and the other
+// events stand alone.
+fn check_tallies(shape: Str, events: [Event], of_ways: [Way], group_count: Int, counts: [Int]) {
+  entries = fold_in_time(shape, events, of_ways)
+  tallies = entries.filter_map(entry => entry.tally)
+  if tallies.size != group_count
+      or tallies.any(tally => tally.values.map(listed => listed.count) != counts)
+      or entries.size != group_count + events.size - group_count * counts.sum() {
+    fail WrongDigest { shape }
+  }
+}
+
+fn check_counting() {
+  two_people = [counting("file", "actor", 24h, 2)]
+  var by_ann = List.filled_by(event_count, n => edited(n, 0, 0))
+  check_tallies("one person", by_ann, two_people, 0, [])
+  by_ann.push(edited(event_count, 1, 0))
+  check_tallies("one person and a latecomer", by_ann, two_people, 1, [86_400, 1])
+
+  // These would be slow if each window's values were listed, even just up to the minimum.
+  crowd = List.filled_by(event_count, n => edited(n, n % 50_000, 0))
+  check_tallies("one person too few", crowd, [counting("file", "actor", 24h, 50_001)], 0, [])
+  check_tallies("pairs of people", crowd, [counting("file", "actor", 1s, 2)], event_count / 2, [
+    1, 1,
+  ])
+
+  // Every other edit is by one of 250 visitors, who each began in another file. The windows have
+  // enough people at first, and fall short as the visitors' own groups are taken.
+  visits = List.filled_by(event_count, n => {
+    if n % 2 == 0 { edited(n, 0, 0) } else { edited(n, 1 + n / 2 % 250, Int(n < 500)) }
+  })
+
+  rivals = [counting("file", "actor", 399s, 2), counting("actor", "file", 1s * event_count, 2)]
+  check_tallies("visitors who are taken", visits, rivals, 250, [499, 1])
+
+  // Each of a seen entry's representatives has to be found in its tally.
+  everyone = List.filled_by(event_count, n => edited(n, n, 0))
+  all_people = [counting("file", "actor", 1s * event_count, event_count)]
+  shown = fold_in_time("all counted", everyone, all_people, max_representatives: event_count)
+  kept = fold_in_time("all counted and seen", everyone, all_people, seen: shown)
+  if kept.size != 1 or kept[0].other_value_count() != 0 {
+    fail WrongDigest { shape: "all counted" }
+  }
 }
 
 fn main() {
@@ -74,4 +134,6 @@ fn main() {
   shown =
     check("all shown", one_file, 1s * event_count, event_count, max_representatives: event_count)
   _ = check("all shown and seen", one_file, 1s, event_count, seen: shown)
+
+  check_counting()
 }
