@@ -5,8 +5,8 @@ pub module
 import json { Json }
 import ./grouping { Bundle }
 import ./representatives { choose }
-import ./tallies { contradicts, tally_of }
-import ./windows { Rival }
+import ./tallies { contradicts, tally_of, values_at }
+import ./windows { Rival, is_varied }
 
 part proofs/digests
 
@@ -71,12 +71,30 @@ pub fn Entry.other_count(self) -> Size {
 
 // Returns how many of the tally's values no representative has, or none if there's no tally.
 pub fn Entry.other_value_count(self) -> Size? {
+  claim never panics
+  claim (result is none) == (@tally is none)
+  claim if @tally is some(tally) {
+    result is some(others)
+      and others
+        == tally.values.count(listed => not is_shown(listed.value, tally.name, @representatives))
+  }
+
+  // Unless the entry is damaged, each value is either shown once or among the others.
+  claim if @tally is some(tally) and fits(tally, self) {
+    result is some(others) and @representatives.size + others == tally.values.size
+  }
+
   tally = try @tally
   var shown = Set<Str>()
-  for event in @representatives {
+  for at, event in @representatives {
+    invariant every value: Str {
+      shown.has(value) == is_shown(value, tally.name, @representatives[..at])
+    }
+
     if event.traits.get(tally.name) is some(value) { shown.add(value) }
   }
 
+  proof if fits(tally, self) { each_shows_a_value(tally, self) }
   tally.values.count(listed => not shown.has(listed.value))
 }
 
@@ -158,7 +176,8 @@ pub fn fold(
     }
   }
 
-  // Any other entry is one event, or a group that its way allows.
+  // Any other entry is one event, or a group that its way allows. If that way counts a trait, the
+  // group has a tally of it, with at least the way's minimum of values.
   claim if succeeds {
     every entry in result {
       if entry.is_seen {
@@ -205,11 +224,18 @@ pub fn fold(
     }
   }
 
-  // They're its newest members, but for those whose traits match a newer one's.
+  // They're its newest members, but for those that match a newer one: in the counted trait if there
+  // is one, or else in all their traits.
   claim if succeeds {
     every entry in result {
       entry.is_seen or shows_newest(entry, events, max_representatives)
     }
+  }
+
+  // If it has a tally, that lists each of its members' values once, with the right number, and
+  // nothing else. The commonest value comes first.
+  claim if succeeds {
+    every entry in result { entry.is_seen or is_tallied(entry, events) }
   }
 
   // It lists its members newest first, and its times are those of the two at the ends.
@@ -237,6 +263,7 @@ pub fn fold(
       and is_represented(entry, events, max_representatives)
       and shows_newest(entry, events, max_representatives)
       and is_dated(entry, events)
+      and is_tallied(entry, events)
   } by {
     other_events_change_nothing(entry, timeline, events, ways, max_representatives)
   }
@@ -415,6 +442,7 @@ fn new_entries(timeline: [read Event], ways: [Way], limit: RepresentativeLimit) 
   claim every entry in result { is_represented(entry, timeline, limit) }
   claim every entry in result { shows_newest(entry, timeline, limit) }
   claim every entry in result { is_dated(entry, timeline) }
+  claim every entry in result { is_tallied(entry, timeline) }
   claim outdo_all_groups(result, timeline, ways)
 
   bundles = grouping.bundle_all(timeline, ways)
@@ -446,6 +474,7 @@ fn entry_of(
   claim is_represented(result, timeline, limit)
   claim shows_newest(result, timeline, limit)
   claim is_dated(result, timeline)
+  claim is_tallied(result, timeline)
   claim stands_for(result, bundle, timeline, ways)
 
   positions = bundle.members.reversed()
@@ -461,6 +490,10 @@ fn entry_of(
   }
 
   proof ids_are_counted(entry.members, bundle.members, timeline)
+  proof if entry.tally is some(tally) {
+    tally_is_of_members(entry, tally, bundle.members, timeline)
+  }
+
   proof if bundle.way is some(way) { group_is_allowed(entry, bundle.members, ways[way], timeline) }
   entry
 }
@@ -531,6 +564,7 @@ pub spec fn hides_alarm(entry: Entry, events: [Event]) -> Bool {
 pub spec fn is_new_and_alone(entry: Entry, event: Event) -> Bool {
   not entry.is_seen
     and entry.group is none
+    and entry.tally is none
     and entry.members.size == 1
     and entry.members[0] == event.id
     and identical(entry.representatives[0], event)
@@ -547,9 +581,26 @@ pub spec fn is_intact(entry: Entry) -> Bool {
   (every shown in entry.representatives { entry.members.has(shown.id) })
     and entry.representatives.all_distinct(shown => shown.id)
     and entry.earliest <= entry.latest
+    and (if entry.tally is some(tally) { fits(tally, entry) })
     and if entry.members.size > 1 {
       entry.group is not none and every shown in entry.representatives { not shown.is_urgent }
     }
+}
+
+// Whether a tally could be that of an entry, whatever the events are.
+pub spec fn fits(tally: Tally, entry: Entry) -> Bool {
+  opaque
+  (every listed in tally.values { listed.count >= 1 })
+    and tally.values.sum(listed => listed.count) == entry.members.size
+    and tally.values.all_distinct(listed => listed.value)
+    and entry.representatives.all_distinct(shown => shown.traits.get(tally.name))
+    and every shown in entry.representatives {
+      any listed in tally.values { shown.traits.get(tally.name) == listed.value }
+    }
+}
+
+pub spec fn is_shown(value: Str, name: Str, representatives: [Event]) -> Bool {
+  any shown in representatives { shown.traits.get(name) == value }
 }
 
 pub spec fn none_shown_twice(entries: [Entry]) -> Bool {
@@ -586,14 +637,14 @@ pub spec fn is_repeated(id: Str, events: [Event]) -> Bool {
 
 // Whether an entry is one event, or a group that some way allows.
 pub spec fn is_eligible(entry: Entry, events: [Event], ways: [Way]) -> Bool {
-  if entry.group is none { return entry.members.size == 1 }
+  if entry.group is none { return entry.members.size == 1 and entry.tally is none }
   any way in ways { is_grouped_by(entry, way, events) }
 }
 
 // Whether a way allows an entry's members, and the entry says truly why they're together.
 pub spec fn is_grouped_by(entry: Entry, way: Way, events: [Event]) -> Bool {
   group = entry.group else return false
-  entry.members.size >= way.min_size and every a in events {
+  entry.members.size >= way.min_size and counts_as_asked(entry.tally, way) and every a in events {
     if entry.members.has(a.id) {
       describes(group, way, a) and every b in events {
         if entry.members.has(b.id) { may_share(a, b, way) }
@@ -601,6 +652,53 @@ pub spec fn is_grouped_by(entry: Entry, way: Way, events: [Event]) -> Bool {
     }
   }
 }
+
+// Whether there's a tally just if the way counts a trait, and it has enough values of that trait.
+pub spec fn counts_as_asked(tally: Tally?, way: Way) -> Bool {
+  counted = way.counted else return tally is none
+  tally is some(made) and made.name == counted.name and made.values.size >= counted.min_values
+}
+
+// Whether any tally that an entry has is true of its members, and in order.
+pub spec fn is_tallied(entry: Entry, events: [Event]) -> Bool {
+  opaque
+  tally = entry.tally else return true
+  values = entry.members.map(id => value_of(id, tally.name, events))
+  is_tally_of(tally.values, values) and is_in_tally_order(tally.values, values)
+}
+
+// By `may_share`, a member of a group is never without its counted trait.
+pub spec fn value_of(id: Str, name: Str, events: [Event]) -> Str {
+  events.first_where(event => event.id == id)?.traits.get(name) else ""
+}
+
+pub spec fn is_tally_of(tally: [ValueCount], values: [Str]) -> Bool {
+  opaque
+  tally.all_distinct(listed => listed.value)
+    and tally.sum(listed => listed.count) == values.size
+    and (every listed in tally {
+      listed.count >= 1 and listed.count == values.count_of(listed.value)
+    })
+    and every value in values {
+      any listed in tally { listed.value == value }
+    }
+}
+
+// `values` has each member's value, newest first.
+pub spec fn is_in_tally_order(tally: [ValueCount], values: [Str]) -> Bool {
+  opaque
+  every later, b in tally {
+    every a in tally[..later] {
+      a.count > b.count or (a.count == b.count and comes_first(a.value, b.value, values))
+    }
+  }
+}
+
+pub spec fn comes_first(a: Str, b: Str, values: [Str]) -> Bool {
+  first_at(a, values) < first_at(b, values)
+}
+
+pub spec fn first_at(value: Str, values: [Str]) -> Int { values.find(value) else values.size }
 
 // Whether a group has the way's name, a member's values of the way's traits, and no other values.
 pub spec fn describes(group: Group, way: Way, member: Event) -> Bool {
@@ -615,9 +713,30 @@ pub spec fn is_possible_group(members: [Event], way: Way, events: [Event]) -> Bo
   members.size >= way.min_size
     and members.all_distinct(member => member.id)
     and is_part_of(members, events)
+    and has_enough_values(members, way)
     and every a in members {
       every b in members { may_share(a, b, way) }
     }
+}
+
+pub spec fn has_enough_values(members: [Event], way: Way) -> Bool {
+  opaque
+  if way.counted is some(counted) {
+    different(members.map(member => member.traits.get(counted.name) else "")).size
+      >= counted.min_values
+  }
+}
+
+// Returns each of the values once.
+pub spec fn different(values: [Str]) -> [Str] {
+  opaque
+
+  claim result.all_distinct(value => value)
+  claim every value: Str { result.has(value) == values.has(value) }
+
+  last = values.last() else return []
+  before = different(values[..values.size - 1])
+  if before.has(last) { before } else { before + [last] }
 }
 
 pub spec fn is_part_of(part: [Event], events: [Event]) -> Bool {
@@ -676,25 +795,36 @@ pub spec fn is_represented(entry: Entry, events: [Event], limit: Int) -> Bool {
 
 pub spec fn shows_newest(entry: Entry, events: [Event], limit: Int) -> Bool {
   opaque
-  are_newest_unlike(entry.representatives) and every event in events {
-    if entry.members.has(event.id) { is_accounted_for(event, entry.representatives, limit) }
-  }
-}
-
-// Whether these events are newest first, and no two have the same traits.
-pub spec fn are_newest_unlike(shown: [Event]) -> Bool {
-  every later, older in shown {
-    every earlier in 0..later {
-      is_older(older, shown[earlier]) and older.traits != shown[earlier].traits
+  counted: Str? = entry.tally?.name
+  are_newest_unlike(entry.representatives, counted) and every event in events {
+    if entry.members.has(event.id) {
+      is_accounted_for(event, entry.representatives, counted, limit)
     }
   }
 }
 
-// Whether a member is shown, or a newer one with its traits is, or newer ones have used up the
-// room.
-pub spec fn is_accounted_for(member: Event, shown: [Event], limit: Int) -> Bool {
+// Whether two events have one value of the counted trait, or if there's none, the same traits.
+pub spec fn are_alike(a: Event, b: Event, counted: Str?) -> Bool {
+  if counted is some(name) {
+    a.traits.get(name) == b.traits.get(name)
+  } else {
+    a.traits == b.traits
+  }
+}
+
+// Whether these events are newest first, and no two are alike.
+pub spec fn are_newest_unlike(shown: [Event], counted: Str?) -> Bool {
+  every later, older in shown {
+    every earlier in 0..later {
+      is_older(older, shown[earlier]) and not are_alike(older, shown[earlier], counted)
+    }
+  }
+}
+
+// Whether a member is shown, or a newer one like it is, or newer ones have used up the room.
+pub spec fn is_accounted_for(member: Event, shown: [Event], counted: Str?, limit: Int) -> Bool {
   (any event in shown {
-    event.traits == member.traits and not is_older(event, member)
+    are_alike(event, member, counted) and not is_older(event, member)
   }) or (shown.size == limit and every event in shown { is_older(member, event) })
 }
 

@@ -2,8 +2,8 @@
 // oldest first.
 import ./digests { Event, Way, may_share }
 import ./windows {
-  Rival, Window, Windows, are_ascending, is_free_group, is_group, is_in_time_order, lacks_counted,
-  left_in_window, starts_with_window,
+  Rival, Window, Windows, are_ascending, is_free_group, is_group, is_in_time_order, is_varied,
+  lacks_counted, left_in_window, starts_with_window,
 }
 
 part proofs/grouping
@@ -186,9 +186,12 @@ pub spec fn times_bundled(bundles: [Bundle], position: Int) -> Int {
 pub spec fn is_allowed(bundle: Bundle, events: [read Event], ways: [Way]) -> Bool {
   are_ascending(bundle.members, events.size)
     and if bundle.way is some(way) {
-      way < ways.size and bundle.members.size >= ways[way].min_size and every a in bundle.members {
-        every b in bundle.members { may_share(events[a], events[b], ways[way]) }
-      }
+      way < ways.size
+        and bundle.members.size >= ways[way].min_size
+        and is_varied(bundle.members, events, ways[way])
+        and every a in bundle.members {
+          every b in bundle.members { may_share(events[a], events[b], ways[way]) }
+        }
     } else {
       bundle.members.size == 1
     }

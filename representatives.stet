@@ -1,5 +1,7 @@
 // Chooses the members that an entry shows.
-import ./digests { Event, RepresentativeLimit, are_newest_unlike, is_accounted_for, is_older }
+import ./digests {
+  Event, RepresentativeLimit, are_alike, are_newest_unlike, is_accounted_for, is_older,
+}
 import ./tallies { counted_value }
 
 part proofs/representatives
@@ -19,6 +21,10 @@ internal fn choose(
     every earlier in 0..later { is_older(events[position], events[members[earlier]]) }
   }
 
+  proved require if counted is some(name) {
+    every position in members { events[position].traits.has(name) }
+  }
+
   claim result.size <= limit and result.all_distinct(event => event.id)
   claim result.size <= members.size
   claim if members.size > 0 { result.size > 0 and identical(result[0], events[members[0]]) }
@@ -26,24 +32,24 @@ internal fn choose(
     any position in members { identical(event, events[position]) }
   }
 
-  claim are_newest_unlike(result)
-  claim every position in members { is_accounted_for(events[position], result, limit) }
+  claim are_newest_unlike(result, counted)
+  claim every position in members { is_accounted_for(events[position], result, counted, limit) }
 
   var chosen = List<Event>(), shown = Set<List<(Str, Str)>>()
   for at, position in members {
-    invariant chosen.size <= limit and are_newest_unlike(chosen)
+    invariant chosen.size <= limit and are_newest_unlike(chosen, counted)
     invariant every event in chosen {
       (any earlier in 0..at { identical(event, events[members[earlier]]) })
-        and any key in shown { lists_traits(key, event) }
+        and any key in shown { lists_compared(key, event, counted) }
     }
 
     invariant every key in shown {
-      any event in chosen { lists_traits(key, event) }
+      any event in chosen { lists_compared(key, event, counted) }
     }
 
     invariant every earlier in 0..at {
       any event in chosen {
-        event.traits == events[members[earlier]].traits
+        are_alike(event, events[members[earlier]], counted)
           and not is_older(event, events[members[earlier]])
       }
     }
@@ -52,15 +58,17 @@ internal fn choose(
     traits = compared_traits(events[position], counted)
     prove every event in chosen {
       every key in shown {
-        if lists_traits(key, event) { (key == traits) == (event.traits == events[position].traits) }
+        if lists_compared(key, event, counted) {
+          (key == traits) == are_alike(event, events[position], counted)
+        }
       }
     } by {
-      equal_traits_list_alike(key, event, traits, events[position])
+      alike_events_list_alike(key, event, traits, events[position], counted)
     }
 
     if shown.has(traits) { continue }
     prove every event in chosen {
-      event.traits != events[position].traits and is_older(events[position], event)
+      not are_alike(event, events[position], counted) and is_older(events[position], event)
     }
 
     shown.add(traits)
@@ -71,6 +79,9 @@ internal fn choose(
 }
 
 fn compared_traits(event: Event, counted: Str?) -> List<(Str, Str)> {
+  proved require if counted is some(name) { event.traits.has(name) }
+  claim lists_compared(result, event, counted)
+
   name = counted else return sorted_traits(event)
   [(name, counted_value(event, name))]
 }

@@ -101,6 +101,16 @@ internal fn Scoreboard.retire(edit self, slot: Size, lower_from: Size) {
 
 // Adds points to each slot in `first..end`.
 internal fn Scoreboard.add(edit self, first: Size, end: Size, points: Int) {
+  proved require first < end <= @slot_count(), -1 <= points <= 1
+  proved require every slot in first..end { -max_score <= @score(slot) + points <= max_score }
+  claim never panics
+  claim @slot_count() == (old self).slot_count()
+  claim every slot in 0..@slot_count() {
+    @score(slot) == (old self).score(slot) + if first <= slot < end { points } else { 0 }
+  }
+
+  claim every slot in 0..@slot_count() { @rank(slot) == (old self).rank(slot) }
+
   add_from(edit @nodes, first, points)
   if end < @nodes.size / 2 { add_from(edit @nodes, end, -points) }
 }

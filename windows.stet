@@ -7,10 +7,10 @@
 //
 // A window never gains a value of the way's counted trait, so one that has too few is closed for
 // good. Its events stay in any other windows that hold them.
-import ./digests { Event, Span, Way, may_share }
+import ./digests { Event, Span, Way, different, may_share }
 import ./scoreboard { Scoreboard, Standing, passes }
-import ./tallies { counted_value }
-import ./variety { Variety }
+import ./tallies { counted_value, values_at }
+import ./variety { Variety, never_moves_back }
 
 part proofs/windows
 
@@ -43,7 +43,10 @@ pub type Windows {
   // No event that could be grouped is left without a slot.
   claim has_all_groups(@lineup, @events, @way)
   // Each window's count is up to date.
-  claim is_scored(@sizes, @lineup, @first_reaching, @is_removed)
+  claim is_scored(@sizes, @variety, @lineup, @first_reaching, @is_removed)
+  // So are its values, and it's been closed for them just if it has too few.
+  claim tracks_values(@variety, @lineup, @first_reaching, @events, @way, @is_removed)
+  claim if @variety is some(variety) { variety.has_reported_all() }
 
 internal fn Windows.new(events: [read Event], way: Way) -> Windows {
   proved require is_in_time_order(events)
@@ -86,7 +89,7 @@ internal fn Windows.new(events: [read Event], way: Way) -> Windows {
   slot_of = slots_by_position(lineup, events.size)
   var scoreboard = Scoreboard.new(sizes), variety = variety_of(events, way, lineup, first_reaching)
   spec none_removed = events.map(_ => false)
-  proof first_scores(scoreboard, sizes, lineup, first_reaching, none_removed)
+  proof first_scores(scoreboard, variety, sizes, lineup, first_reaching, none_removed)
   if edit variety is some(of_values) { close_short(edit scoreboard, edit of_values) }
   Windows {
     lineup,
@@ -125,9 +128,11 @@ internal fn Windows.lineup_from(self, window: Window) -> [Size] {
   claim never panics
   claim starts_with_window(result, @events, @way) and result[0] == window.start
   claim window.size == left_in_window(result, window.start, @events, @way, @is_removed).size
+  claim is_varied(left_in_window(result, window.start, @events, @way, @is_removed), @events, @way)
 
   slot = @slot_of[window.start] else panic("only an event with a slot opens a window")
   proof window_is_counted(@lineup, @first_reaching, @events, @way, @is_removed, slot)
+  proof open_window_is_varied(self, slot)
   @lineup[slot..]
 }
 
@@ -152,6 +157,11 @@ internal fn Windows.remove(edit self, position: Size) {
 }
 
 fn variety_of(events: [read Event], way: Way, lineup: [Size], first_reaching: [Size]) -> Variety? {
+  proved require is_laid_out(lineup, first_reaching, events, way)
+  claim never panics
+  claim tracks_values(result, lineup, first_reaching, events, way, events.map(_ => false))
+  claim if result is some(variety) { not variety.is_reported.has(true) }
+
   counted = try way.counted
   if counted.min_values == 1 { return none }
   values = lineup.map(position => counted_value(events[position], counted.name))
@@ -160,7 +170,16 @@ fn variety_of(events: [read Event], way: Way, lineup: [Size], first_reaching: [S
 
 // Closes each window that has too few values.
 fn close_short(edit sizes: Scoreboard, edit variety: Variety) {
-  while variety.next_short() is some(slot) { sizes.retire(slot, lower_from: slot) }
+  proved require variety.values.size <= sizes.slot_count()
+  claim never panics
+  claim has_closed_reported(sizes, old sizes, variety, old variety) and variety.has_reported_all()
+
+  while variety.next_short() is some(slot) {
+    decreases variety.is_reported.count_of(false)
+    invariant has_closed_reported(sizes, old sizes, variety, old variety)
+
+    sizes.retire(slot, lower_from: slot)
+  }
 }
 
 // For each of a run of alike events, adds the first slot that reaches it, and its window's size.
@@ -283,16 +302,25 @@ pub spec fn is_group(members: [Int], events: [Event], way: Way) -> Bool {
   members.size >= way.min_size
     and members.all_distinct(position => position)
     and (every position in members { 0 <= position < events.size })
+    and is_varied(members, events, way)
     and every a in members {
       every b in members { may_share(events[a], events[b], way) }
     }
+}
+
+// Whether these events have as many different values as the way asks for.
+pub spec fn is_varied(members: [Int], events: [Event], way: Way) -> Bool {
+  opaque
+  if way.counted is some(counted) {
+    different(values_at(members, events, counted.name)).size >= counted.min_values
+  }
 }
 
 pub spec fn is_free_group(members: [Int], events: [Event], way: Way, is_removed: [Bool]) -> Bool {
   is_group(members, events, way) and every position in members { is_removed.get(position) == false }
 }
 
-// Whether a window's opener is still there, and it has that size now.
+// Whether a window hasn't been closed, and has that size now.
 pub spec fn Windows.is_open(self, window: Window) -> Bool {
   window.start < @slot_of.size
     and @is_removed.get(window.start) == false

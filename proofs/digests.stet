@@ -23,11 +23,58 @@ proof fn other_events_change_nothing(
   require is_eligible(entry, timeline, ways),
     is_represented(entry, timeline, limit),
     shows_newest(entry, timeline, limit),
-    is_dated(entry, timeline)
+    is_dated(entry, timeline),
+    is_tallied(entry, timeline)
   claim is_eligible(entry, events, ways),
     is_represented(entry, events, limit),
     shows_newest(entry, events, limit),
-    is_dated(entry, events)
+    is_dated(entry, events),
+    is_tallied(entry, events)
+
+  if entry.tally is some(tally) {
+    prove entry.members.map(id => value_of(id, tally.name, events))
+      == entry.members.map(id => value_of(id, tally.name, timeline))
+  }
+}
+
+// A tally of the events at some positions is true of their ids, and lists all their values.
+proof fn tally_is_of_members(entry: Entry, tally: Tally, positions: [Size], timeline: [Event]) {
+  require timeline.all_distinct(event => event.id),
+    every position in positions { position < timeline.size }
+  require entry.members == positions.reversed().map(position => timeline[position].id)
+  require entry.tally is some(made) and identical(made, tally)
+
+  spec values = values_at(positions.reversed(), timeline, tally.name)
+
+  require is_tally_of(tally.values, values), is_in_tally_order(tally.values, values)
+
+  claim is_tallied(entry, timeline)
+  claim tally.values.size >= different(values_at(positions, timeline, tally.name)).size
+
+  prove entry.members.map(id => value_of(id, tally.name, timeline)) == values
+  prove every value in values_at(positions, timeline, tally.name) { values.has(value) }
+  listed_values: [Str] = tally.values.map(listed => listed.value[..])
+  pigeonhole(different(values_at(positions, timeline, tally.name)), value => value, listed_values)
+}
+
+proof fn each_shows_a_value(tally: Tally, entry: Entry) {
+  require fits(tally, entry)
+  claim entry.representatives.size
+      + tally.values.count(listed => not is_shown(listed.value, tally.name, entry.representatives))
+    == tally.values.size
+
+  shown = tally.values.filter(listed => is_shown(listed.value, tally.name, entry.representatives))
+  prove shown.all_distinct(listed => listed.value)
+  pigeonhole(
+    entry.representatives,
+    event => event.traits.get(tally.name) else "",
+    shown.map(listed => listed.value[..]),
+  )
+  pigeonhole(
+    shown,
+    listed => listed.value[..],
+    entry.representatives.map(event => event.traits.get(tally.name) else ""),
+  )
 }
 
 // An id is listed as often as its event's position is.
@@ -67,6 +114,7 @@ proof fn group_is_allowed(entry: Entry, positions: [Size], way: Way, timeline: [
     every b in positions { may_share(timeline[a], timeline[b], way) }
   }
 
+  require counts_as_asked(entry.tally, way)
   require entry.group is some(group)
     and describes(group, way, timeline[positions[positions.size - 1]])
   claim is_grouped_by(entry, way, timeline)
@@ -111,6 +159,16 @@ spec fn position_in(timeline: [Event], member: Event) -> Int {
   timeline.find_where(event => identical(event, member)) else -1
 }
 
+proof fn values_are_at(members: [Event], positions: [Int], way: Way, timeline: [Event]) {
+  require are_at(members, positions, timeline), has_enough_values(members, way)
+  claim is_varied(positions, timeline, way)
+
+  if way.counted is some(counted) {
+    prove values_at(positions, timeline, counted.name)
+      == members.map(member => member.traits.get(counted.name) else "")
+  }
+}
+
 proof fn displacer_prevails(
   entry: Entry,
   bundle: Bundle,
@@ -141,6 +199,7 @@ proof fn greedy_entries(entries: [Entry], bundles: [Bundle], timeline: [Event], 
     }
   } by {
     placed = Rival { members: rival.map(member => position_in(timeline, member)) }
+    values_are_at(rival, placed.members, way, timeline)
     prove every at, bundle in bundles {
       if grouping.displaces(bundle, placed.members, preference) {
         prevails(entries[at], rival, preference, timeline, ways)
@@ -270,7 +329,8 @@ proof fn raised_are_like_new(
       or (is_eligible(entry, events, ways)
         and is_represented(entry, events, limit)
         and shows_newest(entry, events, limit)
-        and is_dated(entry, events))
+        and is_dated(entry, events)
+        and is_tallied(entry, events))
   }
 }
 
@@ -278,10 +338,40 @@ proof fn new_entries_are_intact(made: [Entry], events: [Event], ways: [Way], lim
   require every entry in made {
     is_eligible(entry, events, ways)
       and is_represented(entry, events, limit)
+      and shows_newest(entry, events, limit)
       and is_dated(entry, events)
+      and is_tallied(entry, events)
   }
 
+  require events.all_distinct(event => event.id)
   claim are_intact(made)
+
+  prove every entry in made {
+    if entry.tally is some(tally) { fits(tally, entry) }
+  } by {
+    new_tally_fits(entry, events, ways, limit)
+  }
+}
+
+proof fn new_tally_fits(entry: Entry, events: [Event], ways: [Way], limit: Int) {
+  require events.all_distinct(event => event.id),
+    is_eligible(entry, events, ways),
+    is_represented(entry, events, limit),
+    shows_newest(entry, events, limit),
+    is_tallied(entry, events)
+  claim if entry.tally is some(tally) { fits(tally, entry) }
+
+  if entry.tally is some(tally) {
+    values = entry.members.map(id => value_of(id, tally.name, events))
+    prove is_tally_of(tally.values, values)
+    prove every shown in entry.representatives {
+      shown.traits.get(tally.name) == value_of(shown.id, tally.name, events)
+    }
+
+    prove every shown in entry.representatives {
+      values.has(value_of(shown.id, tally.name, events))
+    }
+  }
 }
 
 // An urgent event is alone in some entry, and if that one is seen, it hides no alarm.

@@ -25,3 +25,22 @@ proof fn equal_traits_list_alike(
     same_members_sorted(a_pairs, b_pairs, (x, y) => x.0 < y.0)
   }
 }
+
+spec fn lists_compared(pairs: List<(Str, Str)>, event: Event, counted: Str?) -> Bool {
+  opaque
+  name = counted else return lists_traits(pairs, event)
+  pairs.size == 1 and pairs[0].0 == name and event.traits.get(name) == pairs[0].1
+}
+
+proof fn alike_events_list_alike(
+  a_pairs: List<(Str, Str)>,
+  a: Event,
+  b_pairs: List<(Str, Str)>,
+  b: Event,
+  counted: Str?,
+) {
+  require lists_compared(a_pairs, a, counted), lists_compared(b_pairs, b, counted)
+  claim (a_pairs == b_pairs) == are_alike(a, b, counted)
+
+  if counted is none { equal_traits_list_alike(a_pairs, a, b_pairs, b) }
+}

@@ -4,7 +4,9 @@ part of windows
 // Sorting the events into runs.
 
 spec fn can_group(event: Event, way: Way) -> Bool {
-  not event.is_urgent and every name in way.shared { event.traits.has(name) }
+  not event.is_urgent
+    and (if way.counted is some(counted) { event.traits.has(counted.name) })
+    and every name in way.shared { event.traits.has(name) }
 }
 
 spec fn values_of(event: Event, way: Way) -> List<Str> {
@@ -246,13 +248,19 @@ spec fn counts_for(
 // Whether each slot's score counts its own event, and the later ones that are left in its window.
 spec fn is_scored(
   sizes: Scoreboard,
+  variety: Variety?,
   lineup: [Int],
   first_reaching: [Int],
   is_removed: [Bool],
 ) -> Bool {
   (every slot in lineup.size..sizes.slot_count() { sizes.rank(slot) is none })
     and (every slot, position in lineup {
-      sizes.rank(slot) == if is_removed.get(position) == false { some(position) } else { none }
+      sizes.rank(slot)
+        == if is_removed.get(position) == false and not is_reported(variety, slot) {
+          some(position)
+        } else {
+          none
+        }
     })
     and every slot in 0..lineup.size {
       sizes.score(slot)
@@ -262,6 +270,7 @@ spec fn is_scored(
 
 proof fn first_scores(
   board: Scoreboard,
+  variety: Variety?,
   sizes: [Standing],
   lineup: [Int],
   first_reaching: [Int],
@@ -274,7 +283,8 @@ proof fn first_scores(
   }
 
   require every slot in sizes.size..board.slot_count() { board.rank(slot) is none }
-  claim is_scored(board, lineup, first_reaching, is_removed)
+  require every slot in 0..lineup.size { not is_reported(variety, slot) }
+  claim is_scored(board, variety, lineup, first_reaching, is_removed)
 
   prove every slot, size in sizes {
     size.score == 1 + later_slots(slot, lineup.size, lineup, first_reaching, is_removed).size
@@ -334,6 +344,104 @@ proof fn window_is_counted(
   }
 }
 
+// Keeping count of values.
+
+spec fn is_reported(variety: Variety?, slot: Int) -> Bool {
+  variety is some(of_values) and of_values.is_reported.get(slot) == true
+}
+
+// Whether the variety is that of this lineup, or else any one event has enough values.
+spec fn tracks_values(
+  variety: Variety?,
+  lineup: [Int],
+  first_reaching: [Int],
+  events: [Event],
+  way: Way,
+  is_removed: [Bool],
+) -> Bool {
+  of_values = variety else return if way.counted is some(counted) { counted.min_values == 1 }
+  way.counted is some(counted)
+    and of_values.min_values == counted.min_values
+    and of_values.first_reaching == first_reaching
+    and of_values.values == values_at(lineup, events, counted.name)
+    and every slot, position in lineup {
+      of_values.is_removed.get(slot) == is_removed.get(position)
+    }
+}
+
+// Whether all that has changed is that some windows were reported, and closed.
+spec fn has_closed_reported(
+  sizes: Scoreboard,
+  old_sizes: Scoreboard,
+  variety: Variety,
+  old_variety: Variety,
+) -> Bool {
+  variety.has_windows_of(old_variety)
+    and variety.is_removed == old_variety.is_removed
+    and sizes.slot_count() == old_sizes.slot_count()
+    and every slot in 0..sizes.slot_count() {
+      was_reported = old_variety.is_reported.get(slot) == true
+      is_now = variety.is_reported.get(slot) == true
+      (is_now or not was_reported)
+        and sizes.score(slot) == old_sizes.score(slot)
+        and sizes.rank(slot)
+          == if is_now and not was_reported { none } else { old_sizes.rank(slot) }
+    }
+}
+
+proof fn open_window_is_varied(windows: Windows, slot: Int) {
+  require 0 <= slot < windows.lineup.size, windows.sizes.rank(slot) is not none
+
+  spec members = left_in_window(
+    windows.lineup[slot..],
+    windows.lineup[slot],
+    windows.events,
+    windows.way,
+    windows.is_removed,
+  )
+  claim is_varied(members, windows.events, windows.way)
+
+  prove every later, position in windows.lineup {
+    if later >= slot
+        and counts_for(slot, later, windows.lineup, windows.first_reaching, windows.is_removed) {
+      members.has(position)
+    }
+  }
+
+  if windows.way.counted is some(counted) {
+    values = values_at(members, windows.events, counted.name)
+    prove members.has(windows.lineup[slot])
+    prove different(values).has(values[0])
+    if windows.variety is some(variety) {
+      prove every value in variety.values_of(slot) { values.has(value) }
+      pigeonhole(variety.values_of(slot), value => value, different(values))
+    }
+  }
+}
+
+// A group's values are all in its oldest member's window, so that hasn't been closed as short.
+proof fn window_of_group_is_open(windows: Windows, members: [Int], oldest: Int) {
+  require is_free_group(members, windows.events, windows.way, windows.is_removed)
+  require 0 <= oldest < windows.lineup.size, members.has(windows.lineup[oldest])
+  require every position in members {
+    windows.lineup.has(position) and windows.lineup[oldest] <= position
+  }
+
+  claim not is_reported(windows.variety, oldest)
+
+  if windows.variety is some(variety) and windows.way.counted is some(counted) {
+    values = values_at(members, windows.events, counted.name)
+    prove every slot, position in windows.lineup {
+      if members.has(position) { variety.values_of(oldest).has(variety.values[slot]) }
+    } by {
+      prove oldest <= slot and windows.first_reaching[slot] <= oldest
+    }
+
+    prove every value in values { variety.values_of(oldest).has(value) }
+    pigeonhole(different(values), value => value, variety.values_of(oldest))
+  }
+}
+
 proof fn least_member(members: [Int]) {
   require members.size > 0
   claim any least in members {
@@ -382,9 +490,10 @@ proof fn groups_fit_windows(windows: Windows) {
     least_member(rival.members)
     prove every slot, oldest in windows.lineup {
       if rival.members.has(oldest) and every position in rival.members { oldest <= position } {
-        windows.sizes.score(slot) >= rival.members.size
+        windows.sizes.score(slot) >= rival.members.size and not is_reported(windows.variety, slot)
       }
     } by {
+      window_of_group_is_open(windows, rival.members, slot)
       group_fits_window(
         rival.members, slot, windows.lineup, windows.first_reaching, windows.events, windows.way,
         windows.is_removed,

@@ -1,0 +1,160 @@
+// Why an event's two neighbors tell which windows hold no other event with its value.
+part of variety
+
+spec fn is_alike(other: Int, slot: Int, values: [Str], is_removed: [Bool]) -> Bool {
+  0 <= other < values.size
+    and 0 <= slot < values.size
+    and values[other] == values[slot]
+    and is_removed.get(other) == false
+}
+
+spec fn is_previous(link: Size?, slot: Int, values: [Str], is_removed: [Bool]) -> Bool {
+  (if link is some(earlier) {
+    earlier < slot and is_alike(earlier, slot, values, is_removed)
+  })
+    and every other in 0..slot {
+      if is_alike(other, slot, values, is_removed) { link is some(earlier) and other <= earlier }
+    }
+}
+
+// This looks only at the slots before `end`.
+spec fn is_next(link: Size?, slot: Int, end: Int, values: [Str], is_removed: [Bool]) -> Bool {
+  (if link is some(later) {
+    slot < later < end and is_alike(later, slot, values, is_removed)
+  })
+    and every other in slot + 1..end {
+      if is_alike(other, slot, values, is_removed) { link is some(later) and later <= other }
+    }
+}
+
+spec fn are_linked(previous: [Size?], next: [Size?], values: [Str], is_removed: [Bool]) -> Bool {
+  previous.size == values.size and next.size == values.size and every slot in 0..values.size {
+    if is_removed.get(slot) == false {
+      is_previous(previous[slot], slot, values, is_removed)
+        and is_next(next[slot], slot, values.size, values, is_removed)
+    }
+  }
+}
+
+// Whether each window has lost a point for each of its values in the slots before `end`.
+spec fn is_counted(
+  scarcity: Scoreboard,
+  end: Int,
+  values: [Str],
+  first_reaching: [Int],
+  is_removed: [Bool],
+) -> Bool {
+  scarcity.slot_count() >= values.size and every opener in 0..values.size {
+    scarcity.score(opener) == -values_in(opener, end, values, first_reaching, is_removed).size
+  }
+}
+
+spec fn is_ranked(scarcity: Scoreboard, is_reported: [Bool]) -> Bool {
+  every slot in 0..scarcity.slot_count() {
+    scarcity.rank(slot) == if is_reported.get(slot) == false { some(slot) } else { none }
+  }
+}
+
+// Whether a window holds a slot, and no earlier one with its value.
+spec fn is_first_in(opener: Int, slot: Int, before: Size?, first_reaching: [Int]) -> Bool {
+  0 <= slot < first_reaching.size
+    and first_reaching[slot] <= opener <= slot
+    and if before is some(earlier) { earlier < opener }
+}
+
+proof fn arrival_is_counted(
+  slot: Int,
+  before: Size?,
+  values: [Str],
+  first_reaching: [Int],
+  is_removed: [Bool],
+) {
+  require first_reaching.size == values.size, never_moves_back(first_reaching)
+  require 0 <= slot < values.size,
+    is_removed.get(slot) == false,
+    is_previous(before, slot, values, is_removed)
+  claim every opener in 0..values.size {
+    values_in(opener, slot + 1, values, first_reaching, is_removed).size
+      == values_in(opener, slot, values, first_reaching, is_removed).size
+        + Int(is_first_in(opener, slot, before, first_reaching))
+  } by {
+    prove if holds(opener, slot, first_reaching, is_removed) {
+      values_in(opener, slot, values, first_reaching, is_removed).has(values[slot])
+        == (before is some(earlier) and earlier >= opener)
+    }
+
+    unfold values_in(opener, slot + 1, values, first_reaching, is_removed) 1
+  }
+}
+
+// Two lists without repeats, which differ in at most one value.
+proof fn sizes_differ_by(lost: Str, before: [Str], after: [Str]) {
+  require before.all_distinct(value => value), after.all_distinct(value => value)
+  require every value in after { before.has(value) }
+  require every value in before { value == lost or after.has(value) }
+  claim after.size == before.size - Int(before.has(lost) and not after.has(lost))
+
+  rest = if before.has(lost) and not after.has(lost) { after + [lost] } else { after }
+  pigeonhole(before, value => value, rest)
+  pigeonhole(rest, value => value, before)
+}
+
+proof fn removal_is_counted(
+  slot: Int,
+  before: Size?,
+  after: Size?,
+  values: [Str],
+  first_reaching: [Int],
+  is_removed: [Bool],
+) {
+  require first_reaching.size == values.size,
+    is_removed.size == values.size,
+    never_moves_back(first_reaching)
+  require 0 <= slot < values.size, not is_removed[slot]
+  require is_previous(before, slot, values, is_removed),
+    is_next(after, slot, values.size, values, is_removed)
+
+  spec now_removed = is_removed.with_item_at(slot, true)
+  claim every opener in 0..values.size {
+    values_in(opener, values.size, values, first_reaching, now_removed).size
+      == values_in(opener, values.size, values, first_reaching, is_removed).size - Int(
+        is_first_in(opener, slot, before, first_reaching)
+          and if after is some(later) { opener < first_reaching[later] }
+      )
+  } by {
+    had = values_in(opener, values.size, values, first_reaching, is_removed)
+    has = values_in(opener, values.size, values, first_reaching, now_removed)
+    sizes_differ_by(values[slot], had, has)
+    prove if holds(opener, slot, first_reaching, is_removed) {
+      has.has(values[slot])
+        == ((before is some(earlier) and earlier >= opener)
+          or (after is some(later) and first_reaching[later] <= opener))
+    }
+
+    prove if not holds(opener, slot, first_reaching, is_removed) {
+      had.has(values[slot]) == has.has(values[slot])
+    }
+  }
+}
+
+proof fn unlinking_keeps_links(
+  old_previous: [Size?],
+  old_next: [Size?],
+  previous: [Size?],
+  next: [Size?],
+  slot: Int,
+  values: [Str],
+  is_removed: [Bool],
+) {
+  require are_linked(old_previous, old_next, values, is_removed), is_removed.size == values.size
+  require 0 <= slot < values.size,
+    not is_removed[slot],
+    previous.size == values.size,
+    next.size == values.size
+  require every other in 0..values.size {
+    previous[other] == old_previous[if old_next[slot] == other { slot } else { other }]
+      and next[other] == old_next[if old_previous[slot] == other { slot } else { other }]
+  }
+
+  claim are_linked(previous, next, values, is_removed.with_item_at(slot, true))
+}
