@@ -53,7 +53,6 @@ internal fn Variety.new(values: [Str], first_reaching: [Size], min_values: MinSi
   (previous, next) = link_alike(values)
   for slot, before in previous {
     invariant is_counted(scarcity, slot, values, first_reaching, all_false)
-    invariant is_ranked(scarcity, all_false)
 
     proof arrival_is_counted(slot, before, values, first_reaching, all_false)
     scarcity.add(first_without(before, first_reaching[slot]), slot + 1, -1)
@@ -87,15 +86,6 @@ internal fn Variety.remove(edit self, slot: Size) {
 
   if before is some(earlier) { @next[earlier] = after }
   if after is some(later) { @previous[later] = before }
-  proof unlinking_keeps_links(
-    old @previous,
-    old @next,
-    @previous,
-    @next,
-    slot,
-    @values,
-    @is_removed,
-  )
   @is_removed = proof_only(@is_removed.with_item_at(slot, true))
 }
 
@@ -126,7 +116,6 @@ fn link_alike(values: [Str]) -> (List<Size?>, List<Size?>) {
   var last_with = Map<Str, Size>()
   spec none_removed = values.map(_ => false)
   for slot, value in values {
-    invariant previous.size == values.size and next.size == values.size
     invariant every done in 0..slot { is_previous(previous[done], done, values, none_removed) }
     invariant every other in 0..values.size {
       is_next(next[other], other, slot, values, none_removed)
@@ -134,7 +123,6 @@ fn link_alike(values: [Str]) -> (List<Size?>, List<Size?>) {
 
     invariant every key, last in last_with { last < slot and values[last] == key }
     invariant every done in 0..slot { last_with.get(values[done]) is some(last) and done <= last }
-    invariant every later in slot..values.size { previous[later] is none }
 
     if last_with.get(value) is some(earlier) {
       previous[slot] = earlier

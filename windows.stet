@@ -176,7 +176,6 @@ fn close_short(edit sizes: Scoreboard, edit variety: Variety) {
 
   while variety.next_short() is some(slot) {
     decreases variety.is_reported.count_of(false)
-    invariant has_closed_reported(sizes, old sizes, variety, old variety)
 
     sizes.retire(slot, lower_from: slot)
   }

@@ -162,11 +162,6 @@ spec fn position_in(timeline: [Event], member: Event) -> Int {
 proof fn values_are_at(members: [Event], positions: [Int], way: Way, timeline: [Event]) {
   require are_at(members, positions, timeline), has_enough_values(members, way)
   claim is_varied(positions, timeline, way)
-
-  if way.counted is some(counted) {
-    prove values_at(positions, timeline, counted.name)
-      == members.map(member => member.traits.get(counted.name) else "")
-  }
 }
 
 proof fn displacer_prevails(

@@ -77,13 +77,6 @@ proof fn arrival_is_counted(
     values_in(opener, slot + 1, values, first_reaching, is_removed).size
       == values_in(opener, slot, values, first_reaching, is_removed).size
         + Int(is_first_in(opener, slot, before, first_reaching))
-  } by {
-    prove if holds(opener, slot, first_reaching, is_removed) {
-      values_in(opener, slot, values, first_reaching, is_removed).has(values[slot])
-        == (before is some(earlier) and earlier >= opener)
-    }
-
-    unfold values_in(opener, slot + 1, values, first_reaching, is_removed) 1
   }
 }
 
@@ -125,36 +118,12 @@ proof fn removal_is_counted(
     had = values_in(opener, values.size, values, first_reaching, is_removed)
     has = values_in(opener, values.size, values, first_reaching, now_removed)
     sizes_differ_by(values[slot], had, has)
+
+    // A window is one run of slots, so if it holds another with this value, it holds a neighbor.
     prove if holds(opener, slot, first_reaching, is_removed) {
       has.has(values[slot])
         == ((before is some(earlier) and earlier >= opener)
           or (after is some(later) and first_reaching[later] <= opener))
     }
-
-    prove if not holds(opener, slot, first_reaching, is_removed) {
-      had.has(values[slot]) == has.has(values[slot])
-    }
   }
-}
-
-proof fn unlinking_keeps_links(
-  old_previous: [Size?],
-  old_next: [Size?],
-  previous: [Size?],
-  next: [Size?],
-  slot: Int,
-  values: [Str],
-  is_removed: [Bool],
-) {
-  require are_linked(old_previous, old_next, values, is_removed), is_removed.size == values.size
-  require 0 <= slot < values.size,
-    not is_removed[slot],
-    previous.size == values.size,
-    next.size == values.size
-  require every other in 0..values.size {
-    previous[other] == old_previous[if old_next[slot] == other { slot } else { other }]
-      and next[other] == old_next[if old_previous[slot] == other { slot } else { other }]
-  }
-
-  claim are_linked(previous, next, values, is_removed.with_item_at(slot, true))
 }

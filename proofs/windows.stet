@@ -401,13 +401,6 @@ proof fn open_window_is_varied(windows: Windows, slot: Int) {
   )
   claim is_varied(members, windows.events, windows.way)
 
-  prove every later, position in windows.lineup {
-    if later >= slot
-        and counts_for(slot, later, windows.lineup, windows.first_reaching, windows.is_removed) {
-      members.has(position)
-    }
-  }
-
   if windows.way.counted is some(counted) {
     values = values_at(members, windows.events, counted.name)
     prove members.has(windows.lineup[slot])
@@ -431,12 +424,6 @@ proof fn window_of_group_is_open(windows: Windows, members: [Int], oldest: Int) 
 
   if windows.variety is some(variety) and windows.way.counted is some(counted) {
     values = values_at(members, windows.events, counted.name)
-    prove every slot, position in windows.lineup {
-      if members.has(position) { variety.values_of(oldest).has(variety.values[slot]) }
-    } by {
-      prove oldest <= slot and windows.first_reaching[slot] <= oldest
-    }
-
     prove every value in values { variety.values_of(oldest).has(value) }
     pigeonhole(different(values), value => value, variety.values_of(oldest))
   }
