@@ -1,7 +1,7 @@
 # Notes
 
 ## Open questions
-None.
+1. **What should the limit on new entries do with urgent events?** Its ticket would gather an urgent event into the rest like any other small entry, which rules 2 and 8 forbid. So an urgent entry, raised or not, is never gathered. It counts toward the limit, and is kept ahead of the largest entries. With as many urgent entries as the limit, or more, the digest runs over: it has all of them, and one line for the other new entries, if there are any. Would you rather that urgent entries didn't count toward the limit, as seen ones don't?
 
 ## Rules that must always hold
 1. No event is lost or told twice: each belongs to exactly one entry.
@@ -14,6 +14,7 @@ None.
 8. An event that turns urgent after I saw it alone is shown to me again, until I've seen it urgent.
 9. A new group's tally tells the truth: it lists each of its members' values once, with the right number, and nothing else.
 10. No new group has fewer different values than its way asks for.
+11. With a limit on new entries, rule 1 still holds, and every entry but the new rest is just as it would be without the limit.
 
 ## Other rules
 - Times that are equal are ordered by id, byte by byte, with the greater id counting as newer.
@@ -23,3 +24,6 @@ None.
 - A seen entry that isn't raised keeps its place in the order by its newest member, and keeps the representatives and the tally that it had, even if the events, the ways or the limit on representatives have changed since.
 - Seen entries are checked before any is raised. So one that's damaged, or is given beside the entry that it was raised as, is refused even though its event is urgent.
 - A seen entry of one member that has a tally and no group isn't refused for that, though the package never makes one.
+- The rest is never made from just one entry. If urgent entries leave only one other, that stays as it is, since gathering it would save no line.
+- A seen rest is held to the rules for a seen group, but for having no group. So the call is refused if one of its several members turns urgent.
+- A seen entry of one member that's marked as the rest isn't refused for that, though the package never makes one. If it's raised, it loses the mark.
