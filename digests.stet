@@ -46,11 +46,12 @@ pub data ValueCount { value: Text, count: Int }
 pub data Entry {
   members: List<Text>,           // These are the events' ids, newest first.
   representatives: List<Event>,  // These are a few of the members, starting with the newest.
-  group: Group?,                 // This is none for an event that stands alone.
+  group: Group?,                 // This is none for an event that stands alone, and for the rest.
   earliest: Moment,
   latest: Moment,
   is_seen: Bool = false,
-  tally: Tally? = none,  // Only a group whose way counts a trait has one.
+  tally: Tally? = none,   // Only a group whose way counts a trait has one.
+  is_rest: Bool = false,  // The rest has the members of the entries that there was no room for.
 } where 1 <= representatives.size <= members.size
 
 // A caller has to keep seen entries from one digest to the next.
@@ -309,8 +310,10 @@ fn is_damaged(entry: Entry) -> Bool {
 
   if entry.earliest > entry.latest { return true }
   if entry.tally is some(tally) and contradicts(tally, entry) { return true }
+  if entry.is_rest and (entry.group is not none or entry.tally is not none) { return true }
   if entry.members.size > 1 {
-    if entry.group is none or entry.representatives.any(event => event.is_urgent) { return true }
+    if entry.group is none and not entry.is_rest { return true }
+    if entry.representatives.any(event => event.is_urgent) { return true }
   }
 
   // Each representative has to use up a member.
@@ -565,6 +568,7 @@ pub spec fn is_new_and_alone(entry: Entry, event: Event) -> Bool {
   not entry.is_seen
     and entry.group is none
     and entry.tally is none
+    and not entry.is_rest
     and entry.members.size == 1
     and entry.members[0] == event.id
     and identical(entry.representatives[0], event)
@@ -582,8 +586,10 @@ pub spec fn is_intact(entry: Entry) -> Bool {
     and entry.representatives.all_distinct(shown => shown.id)
     and entry.earliest <= entry.latest
     and (if entry.tally is some(tally) { fits(tally, entry) })
+    and (if entry.is_rest { entry.group is none and entry.tally is none })
     and if entry.members.size > 1 {
-      entry.group is not none and every shown in entry.representatives { not shown.is_urgent }
+      (entry.group is not none or entry.is_rest)
+        and every shown in entry.representatives { not shown.is_urgent }
     }
 }
 

@@ -362,6 +362,7 @@ test "entries that were saved earlier still read back, and are accepted as seen"
   seen = fold(events[2..], [])
   entries = json.decode<List<Entry>>(saved)
   expect entries == fold(events, [by_actor(1h, 2)], seen, max_representatives: 1)
+  expect entries.all(entry => not entry.is_rest)
   expect fold(events, [], seen: entries) == as_seen(entries)
 }
 
