@@ -8,7 +8,7 @@ import ./representatives { choose }
 import ./tallies { contradicts, tally_of, values_at }
 import ./windows { Rival, is_varied }
 
-part proofs/digests
+part fitting, proofs/digests
 
 // Something that happened. Its traits are what it may have in common with others, such as
 // "actor" = "Ann". Ids, and traits' names and values, are compared exactly as they're spelled.
@@ -17,6 +17,7 @@ pub data Event { id: Text, at: Moment, traits: Map<Text, Text> = Map(), is_urgen
 pub type Span = Duration where it >= 0s
 pub type MinSize = Int where it >= 1
 pub type RepresentativeLimit = Int where it >= 1
+pub type EntryLimit = Int where it >= 1
 
 // One way that events may be grouped. A group's members have the same value for each trait in
 // `shared`, the newest is at most `span` after the oldest, and there are at least `min_size`.
@@ -123,11 +124,15 @@ Problem is Shown {
 // `seen` has entries from earlier digests. Each is returned as it was, with `is_seen` set, whether
 // or not its members are still among the events. But if the reader saw an event alone and calm, and
 // it's now urgent, its entry is raised: it's returned as if the event had never been seen.
+//
+// If there would be more unseen entries than `max_new_entries`, the smallest are gathered into one,
+// which has `is_rest` set. Urgent events are never gathered, so they can take a digest over it.
 pub fn fold(
   events: [Event],
   ways: [Way],
   seen: [Entry] = [],
   max_representatives: RepresentativeLimit = 3,
+  max_new_entries: EntryLimit? = none,
 ) -> List<Entry> fails Problem {
   claim terminates
   claim never panics
@@ -247,6 +252,18 @@ pub fn fold(
   // The entries come newest first too.
   claim if succeeds { is_newest_first(result) }
 
+  whole = whole_digest(events, ways, seen, max_representatives)
+  limit = max_new_entries else return whole
+  fit(whole, events, limit, max_representatives)
+}
+
+// Returns the digest as it is with no limit on new entries.
+fn whole_digest(
+  events: [Event],
+  ways: [Way],
+  seen: [Entry],
+  max_representatives: RepresentativeLimit,
+) -> List<Entry> fails Problem {
   check_ids(events)
   if seen.first_where(is_damaged) is some(entry) { fail :damaged_seen_entry(entry.members[0]) }
   fresh = unseen(events, seen)

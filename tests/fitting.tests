@@ -1,5 +1,5 @@
 // The limit on new entries, and the entry that has the rest.
-import digests { Entry, Event, Group, Tally, ValueCount, Way }
+import digests { Counted, Entry, EntryLimit, Event, Group, Tally, ValueCount, Way }
 import json
 import ../samples { minute }
 
@@ -82,4 +82,121 @@ test "a seen single entry that's marked as the rest is kept, or raised without t
 test "an event that has become urgent is refused in a seen rest, as in a seen group" {
   seen = [json.decode<Entry>(saved_rest)]
   expect digests.fold(with_urgent(the_seven(), ["f"]), [], seen) fails :urgent_in_seen_group("f")
+}
+
+fn fitted(events: [Event], limit: EntryLimit?, seen: [Entry] = []) -> List<Entry> {
+  digests.fold(events, [one_file()], seen, max_new_entries: limit)
+}
+
+// Writes each entry's marks and members, as in "rest d c | seen b a".
+fn outline(entries: [Entry]) -> Text {
+  entries
+    .map(entry => {
+      seen = if entry.is_seen { "seen " } else { "" }
+      rest = if entry.is_rest { "rest " } else { "" }
+      "{seen}{rest}{entry.members.join(" ")}"
+    })
+    .join(" | ")
+}
+
+// Writes an entry's representatives, its count of others and its minutes, as in "g f +2, 3 to 6".
+fn details(entry: Entry) -> Text {
+  shown = entry.representatives.map(event => event.id).join(" ")
+  (from, to) = (entry.earliest.seconds() / 60, entry.latest.seconds() / 60)
+  "{shown} +{entry.other_count()}, {from} to {to}"
+}
+
+test "a limit that the new entries don't pass changes nothing" {
+  whole = digests.fold(the_seven(), [one_file()])
+  expect outline(whole) == "g | f | e d | c b a"
+  expect fitted(the_seven(), each(none, 4, 5, Int.max_value())) == whole
+  expect fitted([], 1).is_empty()
+}
+
+test "the largest entries are kept as they were, and one line has the rest" {
+  entries = fitted(the_seven(), 3)
+  expect outline(entries) == "rest g f | e d | c b a" and details(entries[0]) == "g f +0, 5 to 6"
+  expect entries == [json.decode<Entry>(saved_rest)] + fitted(the_seven(), none)[2..]
+}
+
+test "groups are gathered into the rest too" {
+  two = fitted(the_seven(), 2)
+  expect outline(two) == "rest g f e d | c b a" and details(two[0]) == "g f e +1, 3 to 6"
+
+  one = fitted(the_seven(), 1)
+  expect outline(one) == "rest g f e d c b a" and details(one[0]) == "g f e +4, 0 to 6"
+  expect one[0].group is none
+}
+
+test "of two entries of one size, the one that comes first is kept" {
+  expect outline(fitted(on_files("xyzw"), 3)) == "d | c | rest b a"
+
+  // The group that ends later comes first, though the other was taken first.
+  expect outline(fitted(on_files("zxxyy"), 2)) == "e d | rest c b a"
+
+  at_once = ["b", "d", "a", "c"].map(id => on_file(id, id, 0))
+  expect outline(fitted(at_once, 3)) == "d | c | rest b a"
+}
+
+test "the rest's members are newest first across their groups, and the newest gives its place" {
+  entries = fitted(on_files("xyzzxyz"), 2)
+  expect outline(entries) == "g d c | rest f e b a"
+
+  // b and a have the same traits as f and e, so they aren't shown.
+  expect details(entries[1]) == "f e +2, 0 to 5"
+}
+
+test "the rest has no tally, and is represented as if no trait were counted" {
+  var events = on_files("xxxyyz")
+  for edit event in events {
+    event.traits["actor"] = if event.id == "b" or event.id == "e" { "Bo" } else { "Ann" }
+  }
+
+  ways = [Way { ..one_file(), counted: Counted { name: "actor" } }]
+  entries = digests.fold(events, ways, max_new_entries: 2)
+  expect outline(entries) == "rest f e d | c b a"
+  expect details(entries[0]) == "f e d +0, 3 to 5"
+  expect entries[0].tally is none and entries[0].other_value_count() is none
+
+  values = [ValueCount { value: "Ann", count: 2 }, ValueCount { value: "Bo", count: 1 }]
+  expect entries[1].tally == Tally { name: "actor", values }
+  expect details(entries[1]) == "c b +1, 0 to 2"
+}
+
+test "seen entries don't count toward the limit, and aren't gathered" {
+  seen = json.decode<List<Entry>>(json.encode(fitted(the_seven(), 2)))
+  events = on_files("xxxyyzwzvu")
+  entries = fitted(events, 2, seen)
+  expect outline(entries) == "j | rest i h | seen rest g f e d | seen c b a"
+  expect entries[2..] == seen.map(entry => Entry { ..entry, is_seen: true })
+  expect outline(fitted(events, 3, seen)) == "j | i | h | seen rest g f e d | seen c b a"
+}
+
+test "an urgent event is never gathered, and takes the place of the smallest entry that was kept" {
+  events = with_urgent(the_seven(), ["f"])
+  expect outline(fitted(events, 3)) == "rest g e d | f | c b a"
+  expect outline(fitted(events, 2)) == "rest g e d c b a | f"
+}
+
+test "an urgent event that would be kept anyway counts toward the limit like any other" {
+  events = with_urgent(on_files("xyzw"), ["d"])
+  expect outline(fitted(events, 4)) == "d | c | b | a"
+  expect outline(fitted(events, 3)) == "d | c | rest b a"
+}
+
+test "urgent events take a digest over its limit, by as few lines as they can" {
+  events = on_files("xxyz")
+  limit = each(1, 2)
+  expect outline(fitted(with_urgent(events, ["a", "d"]), limit)) == "d | rest c b | a"
+  expect outline(fitted(with_urgent(events, ["a", "b", "c", "d"]), limit)) == "d | c | b | a"
+
+  // Gathering one entry would save no line.
+  two_alarms = with_urgent(events, ["c", "d"])
+  expect fitted(two_alarms, limit) == fitted(two_alarms, none)
+}
+
+test "a raised entry counts as new and isn't gathered, and one that was seen urgent doesn't count" {
+  events = with_urgent(on_files("xyzw"), ["a"])
+  expect outline(fitted(events, 3, seen: fitted(on_files("x"), none))) == "d | rest c b | a"
+  expect outline(fitted(events, 3, seen: fitted(events[..1], none))) == "d | c | b | seen a"
 }
