@@ -252,3 +252,98 @@ test "odd events and ways fold as the model says" (drawn: List<Event>, ways: Lis
   events = List.filled_by(min(drawn.size, 20), n => Event { ..drawn[n], id: "{drawn[n].id} {n}" })
   expect lines_of(digests.fold(events, ways)) == plain_digest(events, ways, every_stretch)
 }
+
+fn is_alarm(entry: Entry, events: [Event]) -> Bool {
+  events.any(event => event.is_urgent and entry.members.has(event.id))
+}
+
+// Returns the entries that a limit gathers, given the digest without it.
+fn plain_gathered(whole: [Entry], events: [Event], limit: Int) -> List<Entry> {
+  var left = whole.filter(entry => not entry.is_seen)
+  if left.size <= limit { return [] }
+
+  // The sort is stable, so of two with as many members, the one that comes first is kept.
+  left.sort_by(entry => -entry.members.size)
+  if not left[limit - 1..].any(entry => is_alarm(entry, events)) { return left[limit - 1..] }
+
+  // That would swallow an urgent event, so NOTES.md decides.
+  var lines = left.count(entry => is_alarm(entry, events))
+  left.retain(entry => not is_alarm(entry, events))
+  while lines < limit - 1 {
+    _ = left.remove(0)
+    lines += 1
+  }
+
+  if left.size == 1 { [] } else { left }
+}
+
+fn plain_fit(whole: [Entry], events: [Event], limit: Int, max_representatives: Int) -> List<Entry> {
+  gathered = plain_gathered(whole, events, limit)
+  if gathered.is_empty() { return whole }
+
+  members = events
+    .filter(event => gathered.any(entry => entry.members.has(event.id)))
+    .sorted_by(event => (event.at, event.id[..]))
+    .reversed()
+  var unlike = List<Event>()
+  for member in members {
+    if not unlike.any(other => other.traits == member.traits) { unlike.push(member) }
+  }
+
+  rest = Entry {
+    members: members.map(member => member.id),
+    representatives: unlike.first_items(max_representatives),
+    group: none,
+    earliest: members[members.size - 1].at,
+    latest: members[0].at,
+    is_rest: true,
+  }
+
+  // The rest stands where the entry with its newest member did.
+  whole.filter_map(entry => {
+    if entry.members[0] == members[0].id { return rest }
+    if gathered.has(entry) { none } else { entry }
+  })
+}
+
+test "as events arrive, turn urgent and are read, a limit gathers what the model says" (seed: u32) {
+  var rng = random.new(seed), seen = List<Entry>()
+  var all_events = draw_events(edit rng, 32)
+  ways = draw_ways(edit rng)
+
+  // Most digests this long would have an urgent event, so half of them start with none.
+  if rng.below(2) == 0 {
+    for edit event in all_events { event.is_urgent = false }
+  }
+
+  for count in 0..=all_events.size by 8 {
+    for edit event in all_events {
+      is_seen_alone = seen.any(entry => entry.members == [event.id])
+      if is_seen_alone and rng.below(4) == 0 { event.is_urgent = true }
+    }
+
+    events = all_events[..count]
+    shown = 1 + rng.below(4)
+    limit = 1 + rng.below(8)
+    entries = digests.fold(events, ways, seen, shown, limit)
+    expect entries == plain_fit(digests.fold(events, ways, seen, shown), events, limit, shown)
+    expect events.all(event => entries.count(entry => entry.members.has(event.id)) == 1)
+    expect entries.all(entry => entry.members.size == 1 or not is_alarm(entry, events))
+
+    seen.clear()
+    for entry in entries {
+      if entry.is_seen or rng.below(2) == 0 { seen.push(entry) }
+    }
+  }
+}
+
+test "odd events and ways fit a limit as the model says" (
+  drawn: List<Event>,
+  ways: List<Way>,
+  drawn_limit: u8,
+) {
+  events = List.filled_by(min(drawn.size, 20), n => Event { ..drawn[n], id: "{drawn[n].id} {n}" })
+  limit = 1 + Int(drawn_limit) % (events.size + 1)
+  expect digests.fold(events, ways, max_new_entries: limit)
+    == plain_fit(digests.fold(events, ways), events, limit, 3)
+}
