@@ -1,6 +1,6 @@
 // Folds large inputs whose digests are known, in the shapes that would be slowest for a search that
 // started again after each group.
-import digests { Counted, Entry, Event, MinSize, RepresentativeLimit, Way }
+import digests { Counted, Entry, EntryLimit, Event, MinSize, RepresentativeLimit, Way }
 import random
 
 const event_count = 250_000
@@ -31,9 +31,10 @@ fn fold_in_time(
   of_ways: [Way],
   seen: [Entry] = [],
   max_representatives: RepresentativeLimit = 3,
+  max_new_entries: EntryLimit? = none,
 ) -> List<Entry> {
   start = Clock.monotonic()
-  entries = digests.fold(events, of_ways, seen, max_representatives)
+  entries = digests.fold(events, of_ways, seen, max_representatives, max_new_entries)
   elapsed = Clock.monotonic() - start
   Console.print("{shape}: {entries.size} entries in {elapsed}")
   if elapsed > time_limit { fail TooSlow { shape } }
@@ -106,6 +107,37 @@ fn check_counting() {
   }
 }
 
+// Fails unless the events fit into this many entries, one of which is a rest of this size.
+fn check_fit(
+  shape: Str,
+  events: [Event],
+  limit: EntryLimit,
+  entry_count: Int,
+  rest_size: Int,
+  seen: [Entry] = [],
+) -> List<Entry> {
+  entries = fold_in_time(shape, events, ways(1s), seen, max_new_entries: limit)
+  rest_sizes = entries.filter(entry => entry.is_rest).map(entry => entry.members.size)
+  if entries.size != entry_count or rest_sizes != [rest_size] { fail WrongDigest { shape } }
+  entries
+}
+
+fn check_fitting() {
+  half = event_count / 2
+  var unlike = List.filled_by(event_count, n => edited(n, n, n)), rng = random.new(2)
+  rng.shuffle(edit unlike)
+  ten = check_fit("ten lines", unlike, 10, 10, event_count - 9)
+  _ = check_fit("ten lines, seen", unlike, 1, 10, event_count - 9, seen: ten)
+  _ = check_fit("half kept", unlike, half + 1, half + 1, half)
+
+  // No member of this rest differs from the first, so all are looked at for representatives.
+  alike = List.filled_by(event_count, n => edited(n, 0, 0))
+  _ = check_fit("pairs in one line", alike, 1, 1, event_count)
+
+  for edit event in unlike[..half] { event.is_urgent = true }
+  _ = check_fit("half urgent", unlike, 10, half + 1, half)
+}
+
 fn main() {
   alike = List.filled_by(event_count, n => edited(n, 0, 0))
   _ = check("one group", alike, 1s * event_count, event_count)
@@ -136,4 +168,5 @@ fn main() {
   _ = check("all shown and seen", one_file, 1s, event_count, seen: shown)
 
   check_counting()
+  check_fitting()
 }
