@@ -8,7 +8,7 @@ import ./representatives { choose }
 import ./tallies { contradicts, tally_of, values_at }
 import ./windows { Rival, is_varied }
 
-part fitting, proofs/digests
+part fitting, proofs/digests, proofs/fitting
 
 // Something that happened. Its traits are what it may have in common with others, such as
 // "actor" = "Ann". Ids, and traits' names and values, are compared exactly as they're spelled.
@@ -182,12 +182,14 @@ pub fn fold(
     }
   }
 
-  // Any other entry is one event, or a group that its way allows. If that way counts a trait, the
-  // group has a tally of it, with at least the way's minimum of values.
+  // Any other entry is the rest, one event, or a group that its way allows. If that way counts a
+  // trait, the group has a tally of it, with at least the way's minimum of values.
   claim if succeeds {
     every entry in result {
       if entry.is_seen {
         any given in seen { entry == Entry { ..given, is_seen: true } }
+      } else if entry.is_rest {
+        max_new_entries is not none and entry.group is none and entry.tally is none
       } else {
         is_eligible(entry, events, ways)
       }
@@ -195,8 +197,9 @@ pub fn fold(
   }
 
   // The largest group is taken first: any group that could have been made has a member in a new
-  // entry that's at least as good. That entry may be the group itself.
-  claim if succeeds {
+  // entry that's at least as good. That entry may be the group itself. If some were gathered, this
+  // holds of the digest without the limit, and `a_limit_only_gathers` says how the two differ.
+  claim if succeeds and not result.any(is_new_rest) {
     every rival: List<Event> {
       every preference, way in ways {
         if is_possible_group(rival, way, events) and are_unseen(rival, seen) {
@@ -252,9 +255,33 @@ pub fn fold(
   // The entries come newest first too.
   claim if succeeds { is_newest_first(result) }
 
+  // Only urgent events can take a digest over its limit, and then all the others share one line.
+  claim if succeeds and max_new_entries is some(most) {
+    new_count(result) <= most or result.count(is_new_and_calm) <= 1
+  }
+
   whole = whole_digest(events, ways, seen, max_representatives)
   limit = max_new_entries else return whole
-  fit(whole, events, limit, max_representatives)
+  proof whole_can_be_fitted(whole, events, ways, seen, max_representatives)
+  spec before = whole
+  entries = fit(whole, events, limit, max_representatives)
+  proof fitting_keeps_rules(entries, before, events, ways, seen, max_representatives)
+  entries
+}
+
+// A limit gathers the smallest new entries into the rest, and changes nothing else.
+pub proof fn a_limit_only_gathers(
+  events: [Event],
+  ways: [Way],
+  seen: [Entry],
+  max_representatives: RepresentativeLimit,
+  limit: EntryLimit,
+) {
+  claim if fold(events, ways, seen, max_representatives, none) returns whole {
+    if fold(events, ways, seen, max_representatives, limit) returns fitted {
+      only_gathers(fitted, whole) and keeps_largest(fitted, whole) and fills(fitted, whole, limit)
+    }
+  }
 }
 
 // Returns the digest as it is with no limit on new entries.
@@ -264,6 +291,23 @@ fn whole_digest(
   seen: [Entry],
   max_representatives: RepresentativeLimit,
 ) -> List<Entry> fails Problem {
+  claim succeeds
+    == (events.all_distinct(event => event.id) and are_intact(seen) and can_keep(seen, events))
+  claim if fails problem { is_true_of(problem, events, seen) }
+  claim if succeeds {
+    tells_of_all(result, events, seen) and is_newest_first(result)
+  }
+
+  claim if succeeds {
+    every entry in result {
+      is_true_entry(entry, events, ways, seen, max_representatives)
+    }
+  }
+
+  claim if succeeds {
+    not result.any(is_new_rest) and is_greedy(result, events, ways, seen)
+  }
+
   check_ids(events)
   if seen.first_where(is_damaged) is some(entry) { fail :damaged_seen_entry(entry.members[0]) }
   fresh = unseen(events, seen)
@@ -660,6 +704,7 @@ pub spec fn is_repeated(id: Str, events: [Event]) -> Bool {
 
 // Whether an entry is one event, or a group that some way allows.
 pub spec fn is_eligible(entry: Entry, events: [Event], ways: [Way]) -> Bool {
+  if entry.is_rest { return false }
   if entry.group is none { return entry.members.size == 1 and entry.tally is none }
   any way in ways { is_grouped_by(entry, way, events) }
 }
@@ -775,7 +820,9 @@ pub spec fn are_unseen(events: [Event], seen: [Entry]) -> Bool {
 pub spec fn are_all_single(events: [Event], entries: [Entry]) -> Bool {
   opaque
   every event in events {
-    any entry in entries { entry.group is none and entry.members.has(event.id) }
+    any entry in entries {
+      entry.group is none and not entry.is_rest and entry.members.has(event.id)
+    }
   }
 }
 
@@ -882,6 +929,59 @@ pub spec fn is_newest_first(entries: [Entry]) -> Bool {
       not is_before(newer.latest, newer.members[0], older.latest, older.members[0])
     }
   }
+}
+
+pub spec fn is_new_rest(entry: Entry) -> Bool { entry.is_rest and not entry.is_seen }
+
+// An urgent event stands alone, so it's the first representative of its entry.
+pub spec fn is_new_and_calm(entry: Entry) -> Bool {
+  not entry.is_seen and not entry.representatives[0].is_urgent
+}
+
+pub spec fn new_count(entries: [Entry]) -> Int { entries.count(entry => not entry.is_seen) }
+
+pub spec fn is_among(entry: Entry, entries: [Entry]) -> Bool {
+  any other in entries { identical(other, entry) }
+}
+
+// Whether each entry but the new rest is as it is in the whole digest, and each that's missing was
+// new and calm, and has all its members in that rest.
+pub spec fn only_gathers(fitted: [Entry], whole: [Entry]) -> Bool {
+  opaque
+  (every entry in fitted { is_new_rest(entry) or is_among(entry, whole) })
+    and every entry in whole {
+      is_among(entry, fitted)
+        or (is_new_and_calm(entry) and any rest in fitted {
+          is_new_rest(rest) and every id in entry.members { rest.members.has(id) }
+        })
+    }
+}
+
+// Whether each new, calm entry that's kept is larger than any that's gathered, or is as large and
+// doesn't come after it.
+pub spec fn keeps_largest(fitted: [Entry], whole: [Entry]) -> Bool {
+  opaque
+  every kept in fitted {
+    every gathered in whole {
+      if is_new_and_calm(kept) and not kept.is_rest and not is_among(gathered, fitted) {
+        has_first_right(kept, gathered)
+      }
+    }
+  }
+}
+
+pub spec fn has_first_right(a: Entry, b: Entry) -> Bool {
+  if a.members.size != b.members.size { return a.members.size > b.members.size }
+  not is_before(a.latest, a.members[0], b.latest, b.members[0])
+}
+
+// Whether a digest that fits is unchanged, and any other fills its lines and has one new rest.
+// There are as many lines as the limit, but at least one for each urgent entry and one more.
+pub spec fn fills(fitted: [Entry], whole: [Entry], limit: Int) -> Bool {
+  opaque
+  lines = max(limit, new_count(whole) - whole.count(is_new_and_calm) + 1)
+  if new_count(whole) <= lines { return identical(fitted, whole) }
+  new_count(fitted) == lines and fitted.count(is_new_rest) == 1
 }
 
 // `stet test --coverage` runs claims, and gets `identical` wrong if just one of its lists holds

@@ -8,21 +8,51 @@ fn fit(
   limit: EntryLimit,
   max_representatives: RepresentativeLimit,
 ) -> List<Entry> {
+  proved require can_be_fitted(whole, events)
+  claim only_gathers(result, whole) and keeps_largest(result, whole) and fills(result, whole, limit)
+  claim new_count(result) <= limit or result.count(is_new_and_calm) <= 1
+  claim every id: Text { times_listed(result, id) == times_listed(whole, id) }
+  claim every entry in result {
+    if is_new_rest(entry) { is_calm_rest(entry, events, max_representatives) }
+  }
+
+  claim is_newest_first(result)
+
   // An urgent event has to stand alone, so each has a line before any calm entry does.
   alarm_count = whole.count(entry => not entry.is_seen and entry.representatives[0].is_urgent)
   room = max(limit - 1 - alarm_count, 0)
+  prove whole.count(can_gather) == whole.count(is_new_and_calm)
+  prove alarm_count == new_count(whole) - whole.count(is_new_and_calm)
 
   // The rest takes a line itself, so it has to replace at least two.
   if whole.count(can_gather) - room < 2 { return whole }
 
   var kept = List<Entry>(), calm = List<Entry>()
-  for entry in take whole {
+  for at, entry in take whole {
+    invariant identical(calm, (old whole)[..at].filter(is_new_and_calm))
+    invariant identical(kept, (old whole)[..at].filter(other => not is_new_and_calm(other)))
+
     if can_gather(entry) { calm.push(entry) } else { kept.push(entry) }
   }
 
   calm.sort_with(is_kept_before)
+  spec ranked = calm
+  prove is_ranked(ranked)
   gathered = calm.split_off(room)
-  newest_first(kept + calm + [rest_of(members_of(gathered, events), max_representatives)])
+  prove gathered.size == (old whole).count(is_new_and_calm) - room and gathered.size >= 2
+  proof sorting_splits(old whole, kept, ranked, room)
+  prove is_split(old whole, kept + calm, gathered)
+  proof gathered_are_calm(old whole, kept + calm, gathered, events)
+  timeline = members_of(gathered, events)
+  proof some_are_gathered(timeline, gathered, events)
+  rest = rest_of(timeline, max_representatives)
+  proof rest_has_gathered(rest, gathered, timeline, events, max_representatives)
+  spec staying = kept + calm
+  spec made = rest
+  entries = newest_first(kept + calm + [rest])
+  proof rest_replaces_gathered(entries, old whole, staying, gathered, made)
+  proof lines_are_counted(entries, old whole, staying, gathered, made)
+  entries
 }
 
 fn can_gather(entry: Entry) -> Bool { not entry.is_seen and not entry.representatives[0].is_urgent }
@@ -33,13 +63,26 @@ fn is_kept_before(a: Entry, b: Entry) -> Bool {
 
 // Returns the events that these entries hold, oldest first.
 fn members_of(entries: [Entry], events: [Event]) -> List<read Event> {
+  proved require events.all_distinct(event => event.id)
+  claim is_timeline(result) and are_members_of(result, entries, events)
+
   var ids = Set<Str>()
-  for entry in entries {
-    for id in entry.members { ids.add(id) }
+  for done, entry in entries {
+    invariant every id: Text { ids.has(id) == is_held(id, entries[..done]) }
+
+    for at, member in entry.members {
+      invariant every id: Text {
+        ids.has(id) == (is_held(id, entries[..done]) or entry.members[..at].has(id))
+      }
+
+      ids.add(member)
+    }
   }
 
   var members = List<read Event>()
-  for event in events {
+  for at, event in events {
+    invariant are_same(members, events[..at].filter(other => is_held(other.id, entries)))
+
     if ids.has(event.id) { members.push(event) }
   }
 
@@ -47,8 +90,15 @@ fn members_of(entries: [Entry], events: [Event]) -> List<read Event> {
 }
 
 fn rest_of(timeline: [read Event], limit: RepresentativeLimit) -> Entry {
+  proved require is_timeline(timeline), timeline.size > 0
+  claim is_rest_of(result, timeline, limit)
+  claim every id: Text {
+    result.members.count_of(id) == Int(timeline.any(event => event.id == id))
+  }
+
   positions: List<Size> = List.filled_by(timeline.size, n => timeline.size - 1 - n)
-  Entry {
+  prove every at in 0..timeline.size { positions[timeline.size - 1 - at] == at }
+  rest = Entry {
     members: positions.map(position => timeline[position].id),
     representatives: choose(timeline, positions, none, limit),
     group: none,
@@ -56,4 +106,8 @@ fn rest_of(timeline: [read Event], limit: RepresentativeLimit) -> Entry {
     latest: timeline[timeline.size - 1].at,
     is_rest: true,
   }
+
+  prove every at, event in timeline { rest.members[timeline.size - 1 - at] == event.id }
+  prove rest.members.all_distinct(id => id)
+  rest
 }

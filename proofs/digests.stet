@@ -412,3 +412,63 @@ proof fn shown_once(entries: [Entry]) {
     prove times_listed(entries[..later], id) >= entries[earlier].members.count_of(id)
   }
 }
+
+// The terms below carry `fold`'s claims from the whole digest to the one that's fitted.
+
+spec fn tells_of_all(entries: [Entry], events: [Event], seen: [Entry]) -> Bool {
+  (every event in events { times_listed(entries, event.id) == 1 })
+    and (every id: Text {
+      events.any(event => event.id == id) or times_listed(entries, id) == times_listed(seen, id)
+    })
+    and urgent_stand_alone(entries, events)
+    and are_intact(entries)
+    and none_shown_twice(entries)
+    and (every event in events {
+      if event.is_urgent and not was_seen_urgent(event.id, seen) {
+        any entry in entries { is_new_and_alone(entry, event) }
+      }
+    })
+    and (every entry in seen {
+      hides_alarm(entry, events) or entries.has(Entry { ..entry, is_seen: true })
+    })
+    and every given in seen {
+      any entry in entries { entry.members == given.members }
+    }
+}
+
+spec fn is_true_entry(
+  entry: Entry,
+  events: [Event],
+  ways: [Way],
+  seen: [Entry],
+  limit: Int,
+) -> Bool {
+  if entry.is_seen {
+    return any given in seen { entry == Entry { ..given, is_seen: true } }
+  }
+
+  (is_eligible(entry, events, ways)
+      or (entry.is_rest and entry.group is none and entry.tally is none))
+    and has_known_members(entry, events)
+    and is_represented(entry, events, limit)
+    and shows_newest(entry, events, limit)
+    and is_tallied(entry, events)
+    and is_dated(entry, events)
+}
+
+spec fn has_known_members(entry: Entry, events: [Event]) -> Bool {
+  every id in entry.members {
+    any event in events { event.id == id }
+  }
+}
+
+spec fn is_greedy(entries: [Entry], events: [Event], ways: [Way], seen: [Entry]) -> Bool {
+  every rival: List<Event> {
+    every preference, way in ways {
+      if is_possible_group(rival, way, events) and are_unseen(rival, seen) {
+        not are_all_single(rival, entries)
+          and any entry in entries { prevails(entry, rival, preference, events, ways) }
+      }
+    }
+  }
+}
