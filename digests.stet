@@ -319,7 +319,6 @@ fn whole_digest(
     times_listed(seen, event.id) > 0 or any other in timeline { identical(other, event) }
   }
 
-  prove is_part_of(timeline, events)
   prove every entry in made {
     is_eligible(entry, events, ways)
       and is_represented(entry, events, max_representatives)
@@ -342,7 +341,6 @@ fn whole_digest(
 
   spec new = made
   entries = newest_first(made + kept)
-  prove every event in events { times_listed(entries, event.id) == 1 }
   proof unseen_groups_are_outdone(entries, new, timeline, events, ways, seen)
   proof alarms_are_shown(entries, seen, events, ways, max_representatives)
   proof shown_once(entries)

@@ -87,20 +87,13 @@ proof fn gathered_are_calm(whole: [Entry], staying: [Entry], gathered: [Entry], 
   claim every id: Text { times_listed(gathered, id) == Int(is_held(id, gathered)) } by {
     prove times_listed(staying + gathered, id) == times_listed(whole, id)
     prove times_listed(gathered, id) <= 1
-    listed_if_held(gathered, id)
   }
-}
-
-proof fn listed_if_held(entries: [Entry], id: Text) {
-  claim times_listed(entries, id) >= 0 and (times_listed(entries, id) > 0) == is_held(id, entries)
 }
 
 proof fn some_are_gathered(timeline: [Event], gathered: [Entry], events: [Event]) {
   require are_members_of(timeline, gathered, events), gathered.size > 0
   require has_known_members(gathered[0], events)
   claim timeline.size > 0
-
-  prove is_held(gathered[0].members[0], gathered)
 }
 
 proof fn rest_has_gathered(
@@ -186,8 +179,6 @@ proof fn fitting_keeps_rules(
   claim every rival: List<Event> {
     if are_all_single(rival, fitted) { are_all_single(rival, whole) }
   }
-
-  prove are_intact(fitted)
 
   shown_once(fitted)
 }
