@@ -1,25 +1,9 @@
 // The limit on new entries, and the entry that has the rest.
 import digests { Counted, Entry, EntryLimit, Event, Group, Tally, ValueCount, Way }
 import json
-import ../samples { minute }
-
-fn on_file(id: Str, file: Str, at: Int) -> Event {
-  Event { id, at: minute(at), traits: Map.of_pairs([("file", file)]) }
-}
-
-// Events a minute apart, whose ids are "a", "b" and so on. Each letter of `files` is one's file.
-fn on_files(files: Str) -> List<Event> {
-  List.filled_by(files.size, n => on_file("abcdefghij"[n..n + 1], files[n..n + 1], n))
-}
-
-fn the_seven() -> List<Event> { on_files("xxxyyzw") }
+import ../samples { details, on_file, on_files, outline, the_seven, with_urgent }
 
 fn one_file() -> Way { Way { name: "one file", shared: ["file"], span: 1h } }
-
-fn with_urgent(take events: List<Event>, ids: [Str]) -> List<Event> {
-  for edit event in events { event.is_urgent = ids.has(event.id) }
-  events
-}
 
 // Callers have saved the rest in this form. It's that of the seven, with a limit of 3.
 const saved_rest = `
@@ -86,24 +70,6 @@ test "an event that has become urgent is refused in a seen rest, as in a seen gr
 
 fn fitted(events: [Event], limit: EntryLimit?, seen: [Entry] = []) -> List<Entry> {
   digests.fold(events, [one_file()], seen, max_new_entries: limit)
-}
-
-// Writes each entry's marks and members, as in "rest d c | seen b a".
-fn outline(entries: [Entry]) -> Text {
-  entries
-    .map(entry => {
-      seen = if entry.is_seen { "seen " } else { "" }
-      rest = if entry.is_rest { "rest " } else { "" }
-      "{seen}{rest}{entry.members.join(" ")}"
-    })
-    .join(" | ")
-}
-
-// Writes an entry's representatives, its count of others and its minutes, as in "g f +2, 3 to 6".
-fn details(entry: Entry) -> Text {
-  shown = entry.representatives.map(event => event.id).join(" ")
-  (from, to) = (entry.earliest.seconds() / 60, entry.latest.seconds() / 60)
-  "{shown} +{entry.other_count()}, {from} to {to}"
 }
 
 test "a limit that the new entries don't pass changes nothing" {
