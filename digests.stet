@@ -137,10 +137,9 @@ pub fn fold(
   claim terminates
   claim never panics
 
-  // A call is only refused for an id that's given twice, a seen entry that contradicts itself, or
-  // an urgent event in a seen group.
-  claim succeeds
-    == (events.all_distinct(event => event.id) and are_intact(seen) and can_keep(seen, events))
+  // A call is only refused for events that share an id and differ, a seen entry that contradicts
+  // itself or repeats a member, or an urgent event in a seen group.
+  claim succeeds == (repeats_are_exact(events) and are_intact(seen) and can_keep(seen, events))
 
   // The problem that's reported is true of the event that it names.
   claim if fails problem { is_true_of(problem, events, seen) }
@@ -284,6 +283,25 @@ pub proof fn a_limit_only_gathers(
   }
 }
 
+// Giving an event again changes neither the digest nor the problem that's reported.
+pub proof fn a_copy_changes_nothing(
+  events: [Event],
+  copy_at: Size,
+  ways: [Way],
+  seen: [Entry],
+  max_representatives: RepresentativeLimit,
+  limit: EntryLimit?,
+) {
+  require copy_at < events.size and events[..copy_at].has(events[copy_at])
+  claim if fold(events.without(copy_at), ways, seen, max_representatives, limit) returns entries {
+    identical(fold(events, ways, seen, max_representatives, limit), entries)
+  }
+
+  claim if fold(events.without(copy_at), ways, seen, max_representatives, limit) fails problem {
+    fold(events, ways, seen, max_representatives, limit) fails same and same == problem
+  }
+}
+
 // Returns the digest as it is with no limit on new entries.
 fn whole_digest(
   events: [Event],
@@ -350,7 +368,7 @@ fn whole_digest(
 // Entries name their members by id, so two events with one id couldn't be told apart.
 fn check_ids(events: [Event]) fails Problem {
   claim succeeds == events.all_distinct(event => event.id)
-  claim if fails problem { problem is :repeated_event(id) and is_repeated(id, events) }
+  claim if fails problem { problem is :repeated_event(id) and is_disputed(id, events) }
 
   var ids = Set<Str>()
   for at, event in events {
@@ -686,7 +704,7 @@ pub spec fn can_keep(seen: [Entry], events: [Event]) -> Bool {
 
 pub spec fn is_true_of(problem: Problem, events: [Event], seen: [Entry]) -> Bool {
   match problem {
-    :repeated_event(id) => is_repeated(id, events)
+    :repeated_event(id) => is_disputed(id, events)
     :repeated_seen_member(id) => times_listed(seen, id) > 1
     :urgent_in_seen_group(id) => (any event in events { event.id == id and event.is_urgent })
       and any entry in seen { entry.members.has(id) and entry.members.size > 1 }
@@ -694,9 +712,16 @@ pub spec fn is_true_of(problem: Problem, events: [Event], seen: [Entry]) -> Bool
   }
 }
 
-pub spec fn is_repeated(id: Str, events: [Event]) -> Bool {
-  any later, event in events {
-    event.id == id and any earlier in 0..later { events[earlier].id == id }
+// Whether two events have this id, and differ. `==` ignores the order in which traits were set.
+pub spec fn is_disputed(id: Str, events: [Event]) -> Bool {
+  any a in events {
+    any b in events { a.id == id and b.id == id and a != b }
+  }
+}
+
+pub spec fn repeats_are_exact(events: [Event]) -> Bool {
+  every a in events {
+    every b in events { a.id != b.id or a == b }
   }
 }
 

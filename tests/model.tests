@@ -347,3 +347,75 @@ test "odd events and ways fit a limit as the model says" (
   expect digests.fold(events, ways, max_new_entries: limit)
     == plain_fit(digests.fold(events, ways), events, limit, 3)
 }
+
+fn is_exact_copy(a: Event, b: Event) -> Bool {
+  a.id == b.id
+    and a.at == b.at
+    and a.is_urgent == b.is_urgent
+    and a.traits.size == b.traits.size
+    and a.traits.all((name, value) => b.traits.get(name) == value)
+}
+
+// Gives some of the events again, each at any place and with its traits set in any order.
+fn with_copies(edit rng: random.Rng, events: [Event]) -> List<Event> {
+  var given = copy events
+  for event in events {
+    for _ in 0..rng.below(3) {
+      var traits = event.traits.map((name, value) => (name, value))
+      rng.shuffle(edit traits)
+      given.insert(rng.below(given.size + 1), Event { ..event, traits: Map.of_pairs(traits) })
+    }
+  }
+
+  given
+}
+
+test "as events arrive, turn urgent and are read, copies of them change nothing" (seed: u32) {
+  var rng = random.new(seed), seen = List<Entry>()
+  var all_events = draw_events(edit rng, 24)
+  ways = draw_ways(edit rng)
+  for count in 0..=all_events.size by 6 {
+    for edit event in all_events {
+      is_seen_alone = seen.any(entry => entry.members == [event.id])
+      if is_seen_alone and rng.below(4) == 0 { event.is_urgent = true }
+    }
+
+    events = all_events[..count]
+    limit: Int? = if rng.below(2) == 0 { none } else { 1 + rng.below(8) }
+    entries = digests.fold(events, ways, seen, max_new_entries: limit)
+    expect digests.fold(with_copies(edit rng, events), ways, seen, max_new_entries: limit)
+      == entries
+    seen = entries.filter(entry => entry.is_seen or entry.members.size % 3 != 0)
+  }
+}
+
+test "events that share an id are refused just if they differ" (seed: u32) {
+  var rng = random.new(seed)
+  events = draw_events(edit rng, 4)
+  ways = draw_ways(edit rng)
+
+  // Taking the time or the traits of another event may leave this one as it was.
+  var changed = events[0]
+  match rng.below(3) {
+    0 => changed.at = events[1].at
+    1 => changed.is_urgent = not changed.is_urgent
+    else => changed.traits = events[1].traits
+  }
+
+  given = with_copies(edit rng, events + [changed])
+  if is_exact_copy(changed, events[0]) {
+    expect lines_of(digests.fold(given, ways)) == plain_digest(events, ways, every_subset)
+  } else {
+    expect digests.fold(given, ways) fails :repeated_event(id) and id == changed.id
+  }
+}
+
+test "odd events count once, however often they're given" (
+  drawn: List<Event>,
+  ways: List<Way>,
+  seed: u32,
+) {
+  events = List.filled_by(min(drawn.size, 20), n => Event { ..drawn[n], id: "{drawn[n].id} {n}" })
+  var rng = random.new(seed)
+  expect digests.fold(with_copies(edit rng, events), ways) == digests.fold(events, ways)
+}
