@@ -15,9 +15,11 @@
 9. A new group's tally tells the truth: it lists each of its members' values once, with the right number, and nothing else.
 10. No new group has fewer different values than its way asks for.
 11. With a limit on new entries, rule 1 still holds, and every entry but the new rest is just as it would be without the limit.
+12. Giving an event again, exactly as it is, never changes the answer.
 
 ## Other rules
 - Times that are equal are ordered by id, byte by byte, with the greater id counting as newer.
+- Of an event's exact copies, the first in the list is the one that counts. So its representative has its traits in that copy's order. And if a call has several problems, the one that's reported is the same as without the later copies.
 - A way whose minimum is 1 makes groups of one from the events that no larger group took.
 - Two ways may have the same name, such as "3 in five minutes" and "10 in a day" for the same traits.
 - A way that shares its counted trait, and asks for more than one value of it, is accepted and makes no groups.

@@ -8,7 +8,7 @@ import ./representatives { choose }
 import ./tallies { contradicts, tally_of, values_at }
 import ./windows { Rival, is_varied }
 
-part fitting, proofs/digests, proofs/fitting
+part fitting, proofs/copies, proofs/digests, proofs/fitting
 
 // Something that happened. Its traits are what it may have in common with others, such as
 // "actor" = "Ann". Ids, and traits' names and values, are compared exactly as they're spelled.
@@ -119,7 +119,7 @@ Problem is Shown {
 }
 
 // Returns the digest of the events, newest entry first. The events may come in any order, and the
-// ways come in order of preference.
+// ways come in order of preference. Exact copies of an event count as one.
 //
 // `seen` has entries from earlier digests. Each is returned as it was, with `is_seen` set, whether
 // or not its members are still among the events. But if the reader saw an event alone and calm, and
@@ -162,7 +162,9 @@ pub fn fold(
   claim if succeeds {
     every event in events {
       if event.is_urgent and not was_seen_urgent(event.id, seen) {
-        any entry in result { is_new_and_alone(entry, event) }
+        any shown in events {
+          shown == event and any entry in result { is_new_and_alone(entry, shown) }
+        }
       }
     }
   }
@@ -259,12 +261,13 @@ pub fn fold(
     new_count(result) <= most or result.count(is_new_and_calm) <= 1
   }
 
-  whole = whole_digest(events, ways, seen, max_representatives)
+  distinct = without_copies(events)
+  whole = whole_digest(distinct, ways, seen, max_representatives)
   limit = max_new_entries else return whole
-  proof whole_can_be_fitted(whole, events, ways, seen, max_representatives)
+  proof whole_can_be_fitted(whole, distinct, ways, seen, max_representatives)
   spec before = whole
-  entries = fit(whole, events, limit, max_representatives)
-  proof fitting_keeps_rules(entries, before, events, ways, seen, max_representatives)
+  entries = fit(whole, distinct, limit, max_representatives)
+  proof fitting_keeps_rules(entries, before, distinct, ways, seen, max_representatives)
   entries
 }
 
@@ -304,13 +307,13 @@ pub proof fn a_copy_changes_nothing(
 
 // Returns the digest as it is with no limit on new entries.
 fn whole_digest(
-  events: [Event],
+  events: [read Event],
   ways: [Way],
   seen: [Entry],
   max_representatives: RepresentativeLimit,
 ) -> List<Entry> fails Problem {
-  claim succeeds
-    == (events.all_distinct(event => event.id) and are_intact(seen) and can_keep(seen, events))
+  proved require events.all_distinct(event => event.id)
+  claim succeeds == (are_intact(seen) and can_keep(seen, events))
   claim if fails problem { is_true_of(problem, events, seen) }
   claim if succeeds {
     tells_of_all(result, events, seen) and is_newest_first(result)
@@ -326,7 +329,6 @@ fn whole_digest(
     not result.any(is_new_rest) and is_greedy(result, events, ways, seen)
   }
 
-  check_ids(events)
   if seen.first_where(is_damaged) is some(entry) { fail :damaged_seen_entry(entry.members[0]) }
   fresh = unseen(events, seen)
   timeline = oldest_first(fresh)
@@ -365,20 +367,23 @@ fn whole_digest(
   entries
 }
 
-// Entries name their members by id, so two events with one id couldn't be told apart.
-fn check_ids(events: [Event]) fails Problem {
-  claim succeeds == events.all_distinct(event => event.id)
+// Returns the first copy of each event. Entries name their members by id, so it fails if two events
+// share an id and differ.
+fn without_copies(events: [Event]) -> List<read Event> fails Problem {
+  claim succeeds == repeats_are_exact(events)
   claim if fails problem { problem is :repeated_event(id) and is_disputed(id, events) }
+  claim if succeeds { are_same(result, first_copies(events)) }
 
-  var ids = Set<Str>()
-  for at, event in events {
-    invariant every id: Text {
-      ids.has(id) == any before in 0..at { events[before].id == id }
+  var firsts = Map<Str, read Event>()
+  for event in events {
+    if firsts.get(event.id) is some(first) {
+      if first != event { fail :repeated_event(event.id) }
+    } else {
+      firsts[event.id] = event
     }
-
-    if ids.has(event.id) { fail :repeated_event(event.id) }
-    ids.add(event.id)
   }
+
+  firsts.values()
 }
 
 // Whether an entry contradicts itself, as one may that was changed in the caller's storage.
@@ -405,7 +410,7 @@ fn is_damaged(entry: Entry) -> Bool {
 
 // Returns the events that no seen entry holds. A seen entry's members are fixed, so it fails if
 // keeping them would tell of an event twice, or hide an urgent one.
-fn unseen(events: [Event], seen: [Entry]) -> List<read Event> fails Problem {
+fn unseen(events: [read Event], seen: [Entry]) -> List<read Event> fails Problem {
   claim succeeds == can_keep(seen, events)
   claim if fails problem { is_true_of(problem, events, seen) }
   claim if succeeds {
@@ -470,7 +475,7 @@ fn entry_sizes(seen: [Entry]) -> Map<Str, Size> fails Problem {
 }
 
 // Marks each entry as seen, unless it shows one event as calm that's now urgent.
-fn keep_or_raise(seen: [Entry], events: [Event]) -> List<Entry> {
+fn keep_or_raise(seen: [Entry], events: [read Event]) -> List<Entry> {
   claim are_kept_or_raised(result, seen, events)
 
   var alarms = Map<Str, read Event>()

@@ -11,7 +11,7 @@ test "entries come newest first, and the id settles a tie" {
   expect outline(fold(events, [])) == "a | c | b"
 }
 
-test "two events with one id are refused" {
+test "two different events with one id are refused" {
   events = [edited("a", 1, "Ann", "x"), edited("b", 2, "Ann", "x"), edited("a", 3, "Bo", "y")]
   expect fold(events, []) fails :repeated_event("a")
 }

@@ -4,7 +4,7 @@ part of digests
 // Keeps the largest new entries that there's room for, and gathers the others into the rest.
 fn fit(
   take whole: List<Entry>,
-  events: [Event],
+  events: [read Event],
   limit: EntryLimit,
   max_representatives: RepresentativeLimit,
 ) -> List<Entry> {
@@ -62,7 +62,7 @@ fn is_kept_before(a: Entry, b: Entry) -> Bool {
 }
 
 // Returns the events that these entries hold, oldest first.
-fn members_of(entries: [Entry], events: [Event]) -> List<read Event> {
+fn members_of(entries: [Entry], events: [read Event]) -> List<read Event> {
   proved require events.all_distinct(event => event.id)
   claim is_timeline(result) and are_members_of(result, entries, events)
 

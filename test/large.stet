@@ -138,6 +138,23 @@ fn check_fitting() {
   _ = check_fit("half urgent", unlike, 10, half + 1, half)
 }
 
+fn check_copies() {
+  events = List.filled_by(event_count, n => edited(n, n % 500, n / 500))
+  var thrice = events + events + events, rng = random.new(3)
+  rng.shuffle(edit thrice)
+  if fold_in_time("each three times", thrice, ways(1h)) != digests.fold(events, ways(1h)) {
+    fail WrongDigest { shape: "each three times" }
+  }
+
+  // Each of one copy's traits has to be found among the other's, which come in the opposite order.
+  traits: List<(Text, Text)> = List.filled_by(event_count, n => ("trait {n}", "{n}"))
+  wide =
+    [traits, traits.reversed()].map(pairs => Event { ..events[0], traits: Map.of_pairs(pairs) })
+  if fold_in_time("many traits, twice", wide, ways(1h)).size != 1 {
+    fail WrongDigest { shape: "many traits, twice" }
+  }
+}
+
 fn main() {
   alike = List.filled_by(event_count, n => edited(n, 0, 0))
   _ = check("one group", alike, 1s * event_count, event_count)
@@ -169,4 +186,5 @@ fn main() {
 
   check_counting()
   check_fitting()
+  check_copies()
 }
