@@ -263,11 +263,14 @@ pub fn fold(
 
   distinct = without_copies(events)
   whole = whole_digest(distinct, ways, seen, max_representatives)
+  proof copies_change_no_entries(whole, distinct, events, ways, seen, max_representatives)
+  proof copies_make_no_rival(whole, distinct, events, ways, seen)
   limit = max_new_entries else return whole
   proof whole_can_be_fitted(whole, distinct, ways, seen, max_representatives)
   spec before = whole
   entries = fit(whole, distinct, limit, max_representatives)
   proof fitting_keeps_rules(entries, before, distinct, ways, seen, max_representatives)
+  proof copies_change_no_entries(entries, distinct, events, ways, seen, max_representatives)
   entries
 }
 
@@ -303,6 +306,9 @@ pub proof fn a_copy_changes_nothing(
   claim if fold(events.without(copy_at), ways, seen, max_representatives, limit) fails problem {
     fold(events, ways, seen, max_representatives, limit) fails same and same == problem
   }
+
+  copy_makes_no_dispute(events, copy_at)
+  later_copy_is_dropped(events, copy_at)
 }
 
 // Returns the digest as it is with no limit on new entries.
@@ -371,12 +377,24 @@ fn whole_digest(
 // share an id and differ.
 fn without_copies(events: [Event]) -> List<read Event> fails Problem {
   claim succeeds == repeats_are_exact(events)
-  claim if fails problem { problem is :repeated_event(id) and is_disputed(id, events) }
-  claim if succeeds { are_same(result, first_copies(events)) }
+  claim if fails problem {
+    problem is :repeated_event(id) and is_disputed(id, events) and id == first_disputed(events)
+  }
+
+  claim if succeeds {
+    are_same(result, first_copies(events)) and has_one_of_each(result, events)
+  }
 
   var firsts = Map<Str, read Event>()
-  for event in events {
+  for at, event in events {
+    invariant are_same(firsts.values(), first_copies(events[..at]))
+    invariant every id, first in firsts { first.id == id }
+    invariant every earlier in events[..at] {
+      firsts.get(earlier.id) is some(first) and first == earlier
+    }
+
     if firsts.get(event.id) is some(first) {
+      proof if first != event { dispute_is_first(events, at) }
       if first != event { fail :repeated_event(event.id) }
     } else {
       firsts[event.id] = event
