@@ -1033,3 +1033,15 @@ pub spec fn fills(fitted: [Entry], whole: [Entry], limit: Int) -> Bool {
 // `stet test --coverage` runs claims, and gets `identical` wrong if just one of its lists holds
 // borrows. Passing them both through here avoids that.
 spec fn are_same(a: [Event], b: [Event]) -> Bool { identical(a, b) }
+
+spec fn is_timeline(events: [Event]) -> Bool {
+  events.all_distinct(event => event.id) and every later, newer in events {
+    every earlier in 0..later { is_older(events[earlier], newer) }
+  }
+}
+
+spec fn has_known_members(entry: Entry, events: [Event]) -> Bool {
+  every id in entry.members {
+    any event in events { event.id == id }
+  }
+}

@@ -111,3 +111,20 @@ fn rest_of(timeline: [read Event], limit: RepresentativeLimit) -> Entry {
   prove rest.members.all_distinct(id => id)
   rest
 }
+
+// The claims above are written in these terms.
+
+spec fn has_calm_members(entry: Entry, events: [Event]) -> Bool {
+  has_known_members(entry, events) and every event in events {
+    if entry.members.has(event.id) { not event.is_urgent }
+  }
+}
+
+spec fn can_be_fitted(whole: [Entry], events: [Event]) -> Bool {
+  events.all_distinct(event => event.id)
+    and is_newest_first(whole)
+    and (every id: Text { times_listed(whole, id) <= 1 })
+    and every entry in whole {
+      not is_new_rest(entry) and if is_new_and_calm(entry) { has_calm_members(entry, events) }
+    }
+}

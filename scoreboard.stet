@@ -183,3 +183,60 @@ pub spec fn Scoreboard.rank(self, slot: Int) -> Int? { rank_in(leaves_of(@nodes)
 pub spec fn passes(score: Int, rank: Int, other_score: Int, other_rank: Int) -> Bool {
   score > other_score or (score == other_score and rank < other_rank)
 }
+
+spec fn leaves_of(nodes: [Node]) -> [Node] { nodes[nodes.size / 2..] }
+
+spec fn score_in(leaves: [Node], slot: Int) -> Int {
+  if 0 <= slot < leaves.size { score_in(leaves, slot - 1) + leaves[slot].rise } else { 0 }
+}
+
+spec fn rank_in(leaves: [Node], slot: Int) -> Int? {
+  if 0 <= slot < leaves.size and leaves[slot].leader is some(leader) { leader.rank } else { none }
+}
+
+spec fn scores_within(leaves: [Node], limit: Int) -> Bool {
+  every slot in 0..leaves.size { -limit <= score_in(leaves, slot) <= limit }
+}
+
+spec fn is_power_of_two(n: Int) -> Bool {
+  n == 1 or (n > 1 and n % 2 == 0 and is_power_of_two(n / 2))
+}
+
+spec fn has_leaves(nodes: [Node]) -> Bool {
+  nodes.size >= 2
+    and nodes.size % 2 == 0
+    and is_power_of_two(nodes.size / 2)
+    and every leaf in leaves_of(nodes) {
+      if leaf.leader is some(leader) { leader.score == leaf.rise }
+    }
+}
+
+spec fn is_join(node: Node, left: Node, right: Node) -> Bool {
+  if node.rise != left.rise + right.rise { return false }
+  best = right.leader else return node.leader == left.leader
+  if left.leader is some(held)
+      and passes(held.score, held.rank, left.rise + best.score, best.rank) {
+    node.leader == left.leader
+  } else {
+    node.leader is some(leader)
+      and leader.score == left.rise + best.score
+      and leader.rank == best.rank
+  }
+}
+
+spec fn is_joined(nodes: [Node], at: Int) -> Bool {
+  1 <= at < nodes.size / 2 and is_join(nodes[at], nodes[2 * at], nodes[2 * at + 1])
+}
+
+spec fn is_joined_from(nodes: [Node], from: Int) -> Bool {
+  every at in from..nodes.size / 2 { is_joined(nodes, at) }
+}
+
+spec fn is_joined_except(nodes: [Node], stale: Int) -> Bool {
+  every at in 1..nodes.size / 2 { at == stale or is_joined(nodes, at) }
+}
+
+spec fn is_small(node: Node) -> Bool {
+  node.rise.abs() <= 4 * max_score
+    and if node.leader is some(leader) { leader.score.abs() <= 4 * max_score }
+}

@@ -200,3 +200,57 @@ pub spec fn holds(opener: Int, slot: Int, first_reaching: [Int], is_removed: [Bo
     and first_reaching[slot] <= opener <= slot
     and is_removed.get(slot) == false
 }
+
+spec fn is_alike(other: Int, slot: Int, values: [Str], is_removed: [Bool]) -> Bool {
+  0 <= other < values.size
+    and 0 <= slot < values.size
+    and values[other] == values[slot]
+    and is_removed.get(other) == false
+}
+
+spec fn is_previous(link: Size?, slot: Int, values: [Str], is_removed: [Bool]) -> Bool {
+  (if link is some(earlier) {
+    earlier < slot and is_alike(earlier, slot, values, is_removed)
+  })
+    and every other in 0..slot {
+      if is_alike(other, slot, values, is_removed) { link is some(earlier) and other <= earlier }
+    }
+}
+
+// This looks only at the slots before `end`.
+spec fn is_next(link: Size?, slot: Int, end: Int, values: [Str], is_removed: [Bool]) -> Bool {
+  (if link is some(later) {
+    slot < later < end and is_alike(later, slot, values, is_removed)
+  })
+    and every other in slot + 1..end {
+      if is_alike(other, slot, values, is_removed) { link is some(later) and later <= other }
+    }
+}
+
+spec fn are_linked(previous: [Size?], next: [Size?], values: [Str], is_removed: [Bool]) -> Bool {
+  previous.size == values.size and next.size == values.size and every slot in 0..values.size {
+    if is_removed.get(slot) == false {
+      is_previous(previous[slot], slot, values, is_removed)
+        and is_next(next[slot], slot, values.size, values, is_removed)
+    }
+  }
+}
+
+// Whether each window has lost a point for each of its values in the slots before `end`.
+spec fn is_counted(
+  scarcity: Scoreboard,
+  end: Int,
+  values: [Str],
+  first_reaching: [Int],
+  is_removed: [Bool],
+) -> Bool {
+  scarcity.slot_count() >= values.size and every opener in 0..values.size {
+    scarcity.score(opener) == -values_in(opener, end, values, first_reaching, is_removed).size
+  }
+}
+
+spec fn is_ranked(scarcity: Scoreboard, is_reported: [Bool]) -> Bool {
+  every slot in 0..scarcity.slot_count() {
+    scarcity.rank(slot) == if is_reported.get(slot) == false { some(slot) } else { none }
+  }
+}

@@ -360,3 +360,115 @@ spec fn is_left(position: Int, opener: Int, events: [Event], way: Way, is_remove
     and is_removed.get(position) == false
     and may_share(events[opener], events[position], way)
 }
+
+// Whether two events may share a group just if the earlier slot's window reaches the later slot.
+spec fn is_laid_out(lineup: [Int], first_reaching: [Int], events: [Event], way: Way) -> Bool {
+  first_reaching.size == lineup.size
+    and (every position in lineup { 0 <= position < events.size })
+    and every later in 0..lineup.size {
+      0 <= first_reaching[later] <= later and every slot in 0..later + 1 {
+        first_reaching[slot] <= first_reaching[later]
+          and may_share(events[lineup[slot]], events[lineup[later]], way)
+            == (first_reaching[later] <= slot)
+          and if first_reaching[later] <= slot < later { lineup[slot] < lineup[later] }
+      }
+    }
+}
+
+spec fn are_inverse(lineup: [Int], slot_of: [Size?]) -> Bool {
+  (every slot, position in lineup { 0 <= position < slot_of.size and slot_of[position] == slot })
+    and every position in 0..slot_of.size {
+      if slot_of[position] is some(slot) { slot < lineup.size and lineup[slot] == position }
+    }
+}
+
+// Whether the events that were left out of the lineup could be in no group.
+spec fn has_all_groups(lineup: [Int], events: [Event], way: Way) -> Bool {
+  every rival: Rival {
+    if is_group(rival.members, events, way) {
+      every position in rival.members { lineup.has(position) }
+    }
+  }
+}
+
+// The slots after this one, and before `end`, that its window reaches and whose events are left.
+spec fn later_slots(
+  slot: Int,
+  end: Int,
+  lineup: [Int],
+  first_reaching: [Int],
+  is_removed: [Bool],
+) -> [Int] {
+  decreases end - slot
+  claim every later in result { slot < later < end }
+  claim every later in slot + 1..end {
+    result.has(later) == counts_for(slot, later, lineup, first_reaching, is_removed)
+  }
+
+  if end <= slot + 1 { return [] }
+  before = later_slots(slot, end - 1, lineup, first_reaching, is_removed)
+  if counts_for(slot, end - 1, lineup, first_reaching, is_removed) {
+    before + [end - 1]
+  } else {
+    before
+  }
+}
+
+spec fn counts_for(
+  slot: Int,
+  later: Int,
+  lineup: [Int],
+  first_reaching: [Int],
+  is_removed: [Bool],
+) -> Bool {
+  0 <= later < lineup.size
+    and later < first_reaching.size
+    and first_reaching[later] <= slot
+    and is_removed.get(lineup[later]) == false
+}
+
+// Whether each slot's score counts its own event, and the later ones that are left in its window.
+spec fn is_scored(
+  sizes: Scoreboard,
+  variety: Variety?,
+  lineup: [Int],
+  first_reaching: [Int],
+  is_removed: [Bool],
+) -> Bool {
+  (every slot in lineup.size..sizes.slot_count() { sizes.rank(slot) is none })
+    and (every slot, position in lineup {
+      sizes.rank(slot)
+        == if is_removed.get(position) == false and not is_reported(variety, slot) {
+          some(position)
+        } else {
+          none
+        }
+    })
+    and every slot in 0..lineup.size {
+      sizes.score(slot)
+        == 1 + later_slots(slot, lineup.size, lineup, first_reaching, is_removed).size
+    }
+}
+
+spec fn is_reported(variety: Variety?, slot: Int) -> Bool {
+  variety is some(of_values) and of_values.is_reported.get(slot) == true
+}
+
+// Whether the variety is that of this lineup, or else any one event has enough values.
+spec fn tracks_values(
+  variety: Variety?,
+  lineup: [Int],
+  first_reaching: [Int],
+  events: [Event],
+  way: Way,
+  is_removed: [Bool],
+) -> Bool {
+  of_values = variety else return if way.counted is some(counted) { counted.min_values == 1 }
+  way.counted is some(counted)
+    and of_values.min_values == counted.min_values
+    and of_values.first_reaching == first_reaching
+    and of_values.values == values_at(lineup, events, counted.name)
+    and every slot, position in lineup {
+      of_values.is_removed.get(slot) == is_removed.get(position)
+    }
+}

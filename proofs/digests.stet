@@ -1,12 +1,6 @@
 // The terms and lemmas that carry what's known of bundles and the timeline over to entries.
 part of digests
 
-spec fn is_timeline(events: [Event]) -> Bool {
-  events.all_distinct(event => event.id) and every later, newer in events {
-    every earlier in 0..later { is_older(events[earlier], newer) }
-  }
-}
-
 // Ids are unique, so what's true of an entry among some of the events is true among them all.
 proof fn other_events_change_nothing(
   entry: Entry,
@@ -454,12 +448,6 @@ spec fn is_true_entry(
     and shows_newest(entry, events, limit)
     and is_tallied(entry, events)
     and is_dated(entry, events)
-}
-
-spec fn has_known_members(entry: Entry, events: [Event]) -> Bool {
-  every id in entry.members {
-    any event in events { event.id == id }
-  }
 }
 
 spec fn is_greedy(entries: [Entry], events: [Event], ways: [Way], seen: [Entry]) -> Bool {

@@ -2,33 +2,6 @@
 // sums up the run of slots below it.
 part of scoreboard
 
-spec fn leaves_of(nodes: [Node]) -> [Node] { nodes[nodes.size / 2..] }
-
-spec fn score_in(leaves: [Node], slot: Int) -> Int {
-  if 0 <= slot < leaves.size { score_in(leaves, slot - 1) + leaves[slot].rise } else { 0 }
-}
-
-spec fn rank_in(leaves: [Node], slot: Int) -> Int? {
-  if 0 <= slot < leaves.size and leaves[slot].leader is some(leader) { leader.rank } else { none }
-}
-
-spec fn scores_within(leaves: [Node], limit: Int) -> Bool {
-  every slot in 0..leaves.size { -limit <= score_in(leaves, slot) <= limit }
-}
-
-spec fn is_power_of_two(n: Int) -> Bool {
-  n == 1 or (n > 1 and n % 2 == 0 and is_power_of_two(n / 2))
-}
-
-spec fn has_leaves(nodes: [Node]) -> Bool {
-  nodes.size >= 2
-    and nodes.size % 2 == 0
-    and is_power_of_two(nodes.size / 2)
-    and every leaf in leaves_of(nodes) {
-      if leaf.leader is some(leader) { leader.score == leaf.rise }
-    }
-}
-
 // The leaf that a new scoreboard has for a slot.
 spec fn is_first_leaf(leaf: Node, standings: [Standing], slot: Int) -> Bool {
   if not (0 <= slot < standings.size) { return leaf.rise == 0 and leaf.leader is none }
@@ -36,36 +9,6 @@ spec fn is_first_leaf(leaf: Node, standings: [Standing], slot: Int) -> Bool {
     and leaf.leader is some(leader)
     and leader.score == leaf.rise
     and leader.rank == standings[slot].rank
-}
-
-spec fn is_join(node: Node, left: Node, right: Node) -> Bool {
-  if node.rise != left.rise + right.rise { return false }
-  best = right.leader else return node.leader == left.leader
-  if left.leader is some(held)
-      and passes(held.score, held.rank, left.rise + best.score, best.rank) {
-    node.leader == left.leader
-  } else {
-    node.leader is some(leader)
-      and leader.score == left.rise + best.score
-      and leader.rank == best.rank
-  }
-}
-
-spec fn is_joined(nodes: [Node], at: Int) -> Bool {
-  1 <= at < nodes.size / 2 and is_join(nodes[at], nodes[2 * at], nodes[2 * at + 1])
-}
-
-spec fn is_joined_from(nodes: [Node], from: Int) -> Bool {
-  every at in from..nodes.size / 2 { is_joined(nodes, at) }
-}
-
-spec fn is_joined_except(nodes: [Node], stale: Int) -> Bool {
-  every at in 1..nodes.size / 2 { at == stale or is_joined(nodes, at) }
-}
-
-spec fn is_small(node: Node) -> Bool {
-  node.rise.abs() <= 4 * max_score
-    and if node.leader is some(leader) { leader.score.abs() <= 4 * max_score }
 }
 
 // The slots below a node are `first_slot..=last_slot`.
