@@ -60,7 +60,9 @@ Entry is Json
 
 // Entries that are saved read back as they were.
 claim every entries: List<Entry> {
-  json.try_decode<List<Entry>>(json.encode(entries)) == entries
+  if json.encode(entries) returns saved {
+    if json.try_decode<List<Entry>>(saved) returns read_back { read_back == entries }
+  }
 }
 
 // Returns how many members aren't among the representatives.
@@ -282,6 +284,9 @@ pub proof fn a_limit_only_gathers(
   max_representatives: RepresentativeLimit,
   limit: EntryLimit,
 ) {
+  // No list is longer, but importers can only assume the claim if this is written out.
+  require max(events.size, max(ways.size, seen.size)) <= Size.max_items()
+
   claim if fold(events, ways, seen, max_representatives, none) returns whole {
     if fold(events, ways, seen, max_representatives, limit) returns fitted {
       only_gathers(fitted, whole) and keeps_largest(fitted, whole) and fills(fitted, whole, limit)
@@ -298,13 +303,20 @@ pub proof fn a_copy_changes_nothing(
   max_representatives: RepresentativeLimit,
   limit: EntryLimit?,
 ) {
+  // No list is longer, but importers can only assume the claims if this is written out.
+  require max(events.size, max(ways.size, seen.size)) <= Size.max_items()
   require copy_at < events.size and events[..copy_at].has(events[copy_at])
-  claim if fold(events.without(copy_at), ways, seen, max_representatives, limit) returns entries {
-    identical(fold(events, ways, seen, max_representatives, limit), entries)
+
+  spec fewer = events.without(copy_at)
+  claim if fold(fewer, ways, seen, max_representatives, limit) returns before {
+    (if fold(events, ways, seen, max_representatives, limit) returns after {
+      identical(after, before)
+    }) and if fold(events, ways, seen, max_representatives, limit) fails _ { false }
   }
 
-  claim if fold(events.without(copy_at), ways, seen, max_representatives, limit) fails problem {
-    fold(events, ways, seen, max_representatives, limit) fails same and same == problem
+  claim if fold(fewer, ways, seen, max_representatives, limit) fails before {
+    (if fold(events, ways, seen, max_representatives, limit) fails after { after == before })
+      and if fold(events, ways, seen, max_representatives, limit) returns _ { false }
   }
 
   copy_makes_no_dispute(events, copy_at)

@@ -80,7 +80,7 @@ internal fn Windows.new(events: [read Event], way: Way) -> Windows {
     prove every key, run in runs {
       every position in run { alike.has(position) == (key == values) }
     } by {
-      runs_are_apart(runs, values, events, way)
+      runs_are_apart(runs, events, way)
     }
   }
 

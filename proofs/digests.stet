@@ -72,9 +72,9 @@ proof fn each_shows_a_value(tally: Tally, entry: Entry) {
 }
 
 // An id is listed as often as its event's position is.
-proof fn ids_are_counted(ids: [Text], positions: [Size], timeline: [Event]) {
+proof fn ids_are_counted(ids: [Text], positions: [Int], timeline: [Event]) {
   require timeline.all_distinct(event => event.id),
-    every position in positions { position < timeline.size }
+    every position in positions { 0 <= position < timeline.size }
   require ids.size == positions.size,
     every at, id in ids { id == timeline[positions[positions.size - 1 - at]].id }
   claim every position, event in timeline {
@@ -97,9 +97,9 @@ proof fn listed_as_bundled(entries: [Entry], bundles: [Bundle], id: Text, positi
   if entries.size > 0 { listed_as_bundled(entries[1..], bundles[1..], id, position) }
 }
 
-proof fn group_is_allowed(entry: Entry, positions: [Size], way: Way, timeline: [Event]) {
+proof fn group_is_allowed(entry: Entry, positions: [Int], way: Way, timeline: [Event]) {
   require positions.size >= way.min_size, entry.members.size == positions.size
-  require every position in positions { position < timeline.size }
+  require every position in positions { 0 <= position < timeline.size }
   require every position, event in timeline {
     entry.members.has(event.id) == positions.has(position)
   }

@@ -99,7 +99,7 @@ proof fn best_keeps_greedy(
   require taken.way == pick.way,
     taken.members.size == pick.window.size,
     taken.members.first() == pick.window.start
-  require is_placed.size == was_placed.size,
+  require is_placed.size == was_placed.size <= Size.max_items(),
     every position, placed in is_placed {
       placed == (was_placed[position] or taken.members.has(position))
     }

@@ -37,15 +37,12 @@ spec fn are_runs(runs: Map<List<Str>, List<Size>>, events: [Event], way: Way, co
     }
 }
 
-proof fn runs_are_apart(
-  runs: Map<List<Str>, List<Size>>,
-  values: List<Str>,
-  events: [Event],
-  way: Way,
-) {
-  require are_runs(runs, events, way, events.size), runs.has(values)
-  claim every key, run in runs {
-    every position in run { runs[values].has(position) == (key == values) }
+proof fn runs_are_apart(runs: Map<List<Str>, List<Size>>, events: [Event], way: Way) {
+  require events.size <= Size.max_items(), are_runs(runs, events, way, events.size)
+  claim every values, alike in runs {
+    every key, run in runs {
+      every position in run { alike.has(position) == (key == values) }
+    }
   }
 }
 
@@ -157,7 +154,7 @@ proof fn all_groups_are_in(
   events: [Event],
   way: Way,
 ) {
-  require are_runs(runs, events, way, events.size)
+  require events.size <= Size.max_items(), are_runs(runs, events, way, events.size)
   require every _, run in runs {
     if run.size >= way.min_size {
       every position in run { lineup.has(position) }
