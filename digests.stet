@@ -637,11 +637,12 @@ fn is_newer(a: Entry, b: Entry) -> Bool {
 
 // The claims above are written in these terms.
 
-// Whether a way allows two events in one group.
+// Whether a way allows two events in one group. It subtracts microseconds, since importers can't
+// assume a claim that rests on a `proved require` that subtracts Moments.
 pub spec fn may_share(a: Event, b: Event, way: Way) -> Bool {
   not a.is_urgent
     and not b.is_urgent
-    and (a.at - b.at).abs() <= way.span
+    and (a.at.micros() - b.at.micros()).abs() <= way.span.micros()
     and (if way.counted is some(counted) {
       a.traits.has(counted.name) and b.traits.has(counted.name)
     })

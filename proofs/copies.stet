@@ -161,6 +161,14 @@ proof fn first_copies_are_possible(
   claim is_possible_group(firsts, way, distinct)
   claim firsts.size == rival.size and every at, member in rival { firsts[at] == member }
 
+  prove firsts.size == rival.size and every at, member in rival { firsts[at] == member }
+  prove is_part_of(firsts, distinct) and firsts.all_distinct(first => first.id)
+  prove every at, a in firsts {
+    every other, b in firsts { may_share(a, b, way) }
+  } by {
+    prove may_share(rival[at], rival[other], way)
+  }
+
   if way.counted is some(counted) {
     prove firsts.map(member => member.traits.get(counted.name) else "")
       == rival.map(member => member.traits.get(counted.name) else "")

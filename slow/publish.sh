@@ -17,3 +17,28 @@ cat "$work/printed"
 [ "$status" -eq 0 ]
 grep -q 'will assume its claims' "$work/printed"
 if grep -q -e 'error:' -e 'warning:' -e 'will have to prove' "$work/printed"; then exit 1; fi
+
+# A program that trusts the release has to be able to use the claims that it assumes.
+mkdir -p "$work/caller/src"
+cd "$work/caller"
+echo "stet 2" > package.stet
+stet add "$work"/release/*.tar local/digests
+sed 's/^package local\/digests .*/& trusted/' package.stet > trusting
+mv trusting package.stet
+
+cat > src/main.stet <<END
+import local/digests { Entry, Event }
+
+fn lines(events: [Event]) -> List<Entry> {
+  claim if succeeds {
+    every event in events { digests.times_listed(result, event.id) == 1 }
+  }
+
+  digests.fold(events, [])
+}
+
+fn main() { Console.print("{lines([]).size}") }
+END
+
+stet release
+grep "claims of local/digests, on their authors' word" out/main.report
