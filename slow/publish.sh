@@ -27,6 +27,8 @@ sed 's/^package local\/digests .*/& trusted/' package.stet > trusting
 mv trusting package.stet
 
 cat > src/main.stet <<END
+must not panic
+
 import local/digests { Entry, Event }
 
 fn lines(events: [Event]) -> List<Entry> {
