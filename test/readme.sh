@@ -2,9 +2,9 @@
 # Runs each example in README.md, in a program that has added this package, and compares what it
 # prints with the text below it.
 #
-# Callers copy the examples' functions, so those are tried on other inputs too. A file in
-# test/readme/ that's named for an example's heading has its tests. It doesn't end in .tests, since
-# it only compiles beside that example.
+# Callers copy the examples' functions, so the files in test/readme/ try those on other inputs. Each
+# is named for an example's heading, but for every-example.checks, which runs on all of them and on
+# the demo. They don't end in .tests, since they only compile beside an example.
 set -eu
 
 package=$PWD
@@ -31,8 +31,18 @@ for example in "$work"/*.example; do
   diff "${example%.example}.expected" "$work/printed"
 done
 
+sed 's|^import digests|import local/digests|' "$package/demo/main.stet" > "$work/demo.example"
+
 for tests in "$checks"/*.checks; do
-  cp "$work/$(basename "$tests" .checks).example" src/main.stet
-  cp "$tests" src/main.tests
-  stet test src
+  name=$(basename "$tests" .checks)
+  if [ "$name" = every-example ]; then name='*'; fi
+
+  for example in "$work"/$name.example; do
+    echo "$(basename "$tests") on $(basename "$example")"
+    cp "$example" src/main.stet
+    cp "$tests" src/main.tests
+    stet test src || status=1
+  done
 done
+
+exit "${status:-0}"
