@@ -19,9 +19,18 @@ fn listed(entry: Entry, name: Str) -> Text {
   values.join(", ")
 }
 
+fn what_happened(entry: Entry) -> Text {
+  // The rest's members may have nothing in common.
+  if entry.is_rest {
+    return entry.members.size.with_noun("other notice", "other notices")
+  }
+
+  words = "{listed(entry, "actor")} {listed(entry, "verb")} {listed(entry, "file")}"
+  if entry.other_count() > 0 { "{words} (+{entry.other_count()} more)" } else { words }
+}
+
 fn in_words(entry: Entry) -> Text {
-  var words = "{listed(entry, "actor")} {listed(entry, "verb")} {listed(entry, "file")}"
-  if entry.other_count() > 0 { words.add(" (+{entry.other_count()} more)") }
+  var words = what_happened(entry)
   if entry.representatives[0].is_urgent { words.add(" [urgent]") }
   if entry.is_seen { words.add(" [seen]") }
   words
