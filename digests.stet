@@ -123,9 +123,10 @@ Problem is Shown {
 // Returns the digest of the events, newest entry first. The events may come in any order, and the
 // ways come in order of preference. Exact copies of an event count as one.
 //
-// `seen` has entries from earlier digests. Each is returned as it was, with `is_seen` set, whether
-// or not its members are still among the events. But if the reader saw an event alone and calm, and
-// it's now urgent, its entry is raised: it's returned as if the event had never been seen.
+// `seen` has entries from earlier digests that were delivered. Each is returned as it was, with
+// `is_seen` set, whether or not its members are still among the events. But if the reader saw an
+// event alone and calm, and it's now urgent, its entry is raised: it's returned as if the event had
+// never been seen.
 //
 // If there would be more unseen entries than `max_new_entries`, the smallest are gathered into one,
 // which has `is_rest` set. Urgent events are never gathered, so they can take a digest over it.

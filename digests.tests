@@ -225,6 +225,14 @@ test "an alarm is raised until it's been seen urgent" {
     == as_seen(entries)
 }
 
+test "an undelivered alarm is lost if it's given as seen, or turns calm before the next call" {
+  seen = fold([calm("a", 0)], one_file())
+  undelivered = fold([urgent("a", 0)], one_file(), seen)
+  expect undelivered == [unseen_alone(urgent("a", 0))]
+  expect fold([urgent("a", 0)], one_file(), seen: undelivered) == as_seen(undelivered)
+  expect fold([calm("a", 0)], one_file(), seen) == as_seen(seen)
+}
+
 test "a seen group of one is raised with no group, at its event's present time" {
   ways = one_file(min_size: 1)
   seen = fold([calm("a", 0)], ways)
