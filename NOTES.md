@@ -1,7 +1,7 @@
 # Notes
 
 ## Open questions
-1. **What should the limit on new entries do with urgent events?** Its ticket would gather an urgent event into the rest like any other small entry, which rules 2 and 8 forbid. So an urgent entry, raised or not, is never gathered. It counts toward the limit, and is kept ahead of the largest entries. With as many urgent entries as the limit, or more, the digest runs over: it has all of them, and one line for the other new entries, if there are any. Would you rather that urgent entries didn't count toward the limit, as seen ones don't?
+None.
 
 ## Rules that must always hold
 1. No event is lost or told twice: each belongs to exactly one entry.

@@ -266,7 +266,7 @@ fn plain_gathered(whole: [Entry], events: [Event], limit: Int) -> List<Entry> {
   left.sort_by(entry => -entry.members.size)
   if not left[limit - 1..].any(entry => is_alarm(entry, events)) { return left[limit - 1..] }
 
-  // That would swallow an urgent event, so NOTES.md decides.
+  // That would swallow an urgent event, so urgent entries take their lines first.
   var lines = left.count(entry => is_alarm(entry, events))
   left.retain(entry => not is_alarm(entry, events))
   while lines < limit - 1 {
