@@ -55,13 +55,7 @@ proof fn later_copy_is_dropped(events: [Event], copy_at: Int) {
 
   before = events[..events.size - 1]
   copy_makes_no_dispute(events, copy_at)
-  if copy_at < before.size {
-    later_copy_is_dropped(before, copy_at)
-    copy_makes_no_dispute(before, copy_at)
-    prove identical(events.without(copy_at)[..before.size - 1], before.without(copy_at))
-  } else {
-    prove identical(events.without(copy_at), before)
-  }
+  if copy_at < before.size { later_copy_is_dropped(before, copy_at) }
 }
 
 proof fn copies_change_no_entry(
@@ -98,10 +92,6 @@ proof fn copies_are_accounted_for(entry: Entry, distinct: [Event], events: [Even
         is_accounted_for(event, entry.representatives, counted, limit)
       }
     }
-  } by {
-    prove every shown in entry.representatives {
-      are_alike(shown, event, counted) == are_alike(shown, first, counted)
-    }
   }
 }
 
@@ -113,9 +103,6 @@ proof fn copies_have_one_tally(entry: Entry, distinct: [Event], events: [Event])
     prove every id in entry.members {
       value_of(id, tally.name, events) == value_of(id, tally.name, distinct)
     }
-
-    prove entry.members.map(id => value_of(id, tally.name, events))
-      == entry.members.map(id => value_of(id, tally.name, distinct))
   }
 }
 
@@ -162,7 +149,6 @@ proof fn first_copies_are_possible(
   claim firsts.size == rival.size and every at, member in rival { firsts[at] == member }
 
   prove firsts.size == rival.size and every at, member in rival { firsts[at] == member }
-  prove is_part_of(firsts, distinct) and firsts.all_distinct(first => first.id)
   prove every at, a in firsts {
     every other, b in firsts { may_share(a, b, way) }
   } by {
@@ -215,8 +201,6 @@ proof fn copies_make_no_rival(
   } by {
     firsts: List<Event> = rival.map(member => first_copy(member, distinct))
     first_copies_are_possible(firsts, rival, way, distinct, events)
-    prove are_unseen(firsts, seen)
-    prove not are_all_single(firsts, entries)
     prove every entry in entries {
       if prevails(entry, firsts, preference, distinct, ways) {
         prevails(entry, rival, preference, events, ways)
