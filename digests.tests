@@ -1,5 +1,5 @@
 import json
-import ./samples { by_actor, by_file, edited, minute }
+import ./samples { by_actor, by_file, details, edited, minute, on_file, on_files, with_urgent }
 
 // Writes each entry's members, as in "c b | a".
 fn outline(entries: [Entry]) -> Text { entries.map(entry => entry.members.join(" ")).join(" | ") }
@@ -91,6 +91,12 @@ test "the values of several traits aren't run together" {
     == "c b | a"
 }
 
+test "a trait that a way lists twice is shared once" {
+  entries = fold(on_files("xx"), [Way { ..by_file(1h, 2), shared: ["file", "file"] }])
+  expect outline(entries) == "b a" and details(entries[0]) == "b +1, 0 to 1"
+  expect entries[0].group == Group { way: "by file", shared: Map.of_pairs([("file", "x")]) }
+}
+
 test "the first and last times that there are can be told apart" {
   last = Moment.checked_from_micros(1 << 59) else panic("out of range")
   first = Moment.checked_from_micros(-(1 << 59)) else panic("out of range")
@@ -149,6 +155,14 @@ test "a seen group loses no members to a larger one" {
 test "a seen entry outlasts its events and its way" {
   seen = fold(edits_by_ann([1, 2]), [by_actor(1h, 2)])
   expect fold([], [], seen, max_representatives: 1) == [Entry { ..seen[0], is_seen: true }]
+}
+
+test "a seen group keeps its times and its place, though its events have moved" {
+  seen = fold(on_files("xx"), [by_file(1h, 2)])
+  events = [on_file("a", "x", 20), on_file("b", "x", 21), on_file("c", "x", 5)]
+  entries = fold(events, [by_file(1h, 2)], seen)
+  expect entries == [unseen_alone(events[2])] + as_seen(seen)
+  expect details(entries[1]) == "b +1, 0 to 1"
 }
 
 test "seen entries that overlap are refused" {
@@ -312,6 +326,25 @@ test "a seen entry that's represented by another entry's member is refused" {
   var seen = fold([calm("a", 0), calm("b", 1), calm("c", 200)], one_file())
   seen[1].representatives[0].id = "c"
   expect fold([], one_file(), seen) fails :damaged_seen_entry("b")
+}
+
+test "of several urgent events in seen groups, the first in the list is named" {
+  seen = fold(on_files("xxyy"), [by_file(1h, 2)])
+  events = with_urgent(on_files("xxyy"), ["a", "d"])
+  expect fold([events[0], events[3]], [by_file(1h, 2)], seen) fails :urgent_in_seen_group("a")
+  expect fold([events[3], events[0]], [by_file(1h, 2)], seen) fails :urgent_in_seen_group("d")
+}
+
+test "a repeated event is reported first, then damage, a repeated member and an urgent one" {
+  ways = [by_file(1h, 2)]
+  [group] = fold(on_files("xx"), ways) else panic("expected one entry")
+  p = unseen_alone(on_file("p", "x", 7))
+  q = Entry { ..unseen_alone(on_file("q", "x", 8)), earliest: minute(9) }
+  events = with_urgent([on_file("a", "x", 0), on_file("r", "x", 5), on_file("r", "x", 6)], ["a"])
+  expect fold(events, ways, seen: [group, p, p, q]) fails :repeated_event("r")
+  expect fold(events[..2], ways, seen: [group, p, p, q]) fails :damaged_seen_entry("q")
+  expect fold(events[..2], ways, seen: [group, p, p]) fails :repeated_seen_member("p")
+  expect fold(events[..2], ways, seen: [group, p]) fails :urgent_in_seen_group("a")
 }
 
 test "a problem's message names the event, and says what's wrong" {

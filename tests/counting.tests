@@ -1,7 +1,7 @@
 // Ways that count a trait, and the tallies of their groups.
 import digests { Counted, Entry, Event, MinSize, Tally, Way }
 import json
-import ../samples { edited, minute }
+import ../samples { by_file, edited, minute, on_file }
 
 fn one_file(min_values: MinSize = 2) -> Way {
   Way {
@@ -82,6 +82,25 @@ test "a seen group of one is raised with no group and no tally" {
   alarm = Event { ..edited("a", 0, "Ann", "x"), is_urgent: true }
   [raised] = digests.fold([alarm], ways, seen) else panic("expected one entry")
   expect not raised.is_seen and raised.group is none and raised.tally is none
+}
+
+test "a seen single entry that has a tally and no group is kept, or raised without the tally" {
+  ways = [Way { ..by_file(1h, 1), counted: Counted { name: "file" } }]
+  var seen = digests.fold([on_file("a", "x", 0)], ways)
+  seen[0].group = none
+  expect outline(seen) == "a (x 1)"
+  expect digests.fold([on_file("a", "x", 0)], ways, seen) == [Entry { ..seen[0], is_seen: true }]
+
+  alarm = Event { ..on_file("a", "x", 9), is_urgent: true }
+  expect digests.fold([alarm], ways, seen) == [
+    Entry {
+      members: ["a"],
+      representatives: [alarm],
+      group: none,
+      earliest: minute(9),
+      latest: minute(9),
+    },
+  ]
 }
 
 // Writes an entry's representatives and its counts, as in "g d +5, +2 values".

@@ -104,6 +104,17 @@ test "of two entries of one size, the one that comes first is kept" {
   expect outline(fitted(at_once, 3)) == "d | c | rest b a"
 }
 
+test "ids at one time are ordered byte by byte, in the digest and in the rest" {
+  events = [("e10", "p"), ("Z", "q"), ("é", "r"), ("a", "s"), ("e9", "t")].map(
+    ((id, file)) => on_file(id, file, 0)
+  )
+  whole = fitted(events, none)
+  expect outline(whole) == "é | e9 | e10 | a | Z" and whole.all(entry => entry.group is none)
+
+  entries = fitted(events, 2)
+  expect outline(entries) == "é | rest e9 e10 a Z" and details(entries[1]) == "e9 e10 a +1, 0 to 0"
+}
+
 test "the rest's members are newest first across their groups, and the newest gives its place" {
   entries = fitted(on_files("xyzzxyz"), 2)
   expect outline(entries) == "g d c | rest f e b a"
@@ -127,6 +138,15 @@ test "the rest has no tally, and is represented as if no trait were counted" {
   values = [ValueCount { value: "Ann", count: 2 }, ValueCount { value: "Bo", count: 1 }]
   expect entries[1].tally == Tally { name: "actor", values }
   expect details(entries[1]) == "c b +1, 0 to 2"
+}
+
+test "a group of one keeps its group and its tally, unless it's gathered" {
+  ways = [Way { ..one_file(), min_size: 1, counted: Counted { name: "file" } }]
+  entries = digests.fold(on_files("xyz"), ways, max_new_entries: 2)
+  expect outline(entries) == "c | rest b a"
+  expect entries[0].group?.shared == Map<Text, Text>.of_pairs([("file", "z")])
+  expect entries[0].tally == Tally { name: "file", values: [ValueCount { value: "z", count: 1 }] }
+  expect entries[1].group is none and entries[1].tally is none
 }
 
 test "seen entries don't count toward the limit, and aren't gathered" {
