@@ -8,7 +8,8 @@ import ./representatives { choose }
 import ./tallies { contradicts, tally_of, values_at }
 import ./windows { Rival, is_varied }
 
-part fitting, proofs/copies, proofs/digests, proofs/fitting
+part checking, entries, fitting, ordering, raising
+part proofs/copies, proofs/digests, proofs/fitting
 
 // Something that happened. Its traits are what it may have in common with others, such as
 // "actor" = "Ann". Ids, and traits' names and values, are compared exactly as they're spelled.
@@ -386,256 +387,6 @@ fn whole_digest(
   entries
 }
 
-// Returns the first copy of each event. Entries name their members by id, so it fails if two events
-// share an id and differ.
-fn without_copies(events: [Event]) -> List<read Event> fails Problem {
-  claim succeeds == repeats_are_exact(events)
-  claim if fails problem {
-    problem is :repeated_event(id) and is_disputed(id, events) and id == first_disputed(events)
-  }
-
-  claim if succeeds {
-    are_same(result, first_copies(events)) and has_one_of_each(result, events)
-  }
-
-  var firsts = Map<Str, read Event>()
-  for at, event in events {
-    invariant are_same(firsts.values(), first_copies(events[..at]))
-    invariant every id, first in firsts { first.id == id }
-    invariant every earlier in events[..at] {
-      firsts.get(earlier.id) is some(first) and first == earlier
-    }
-
-    if firsts.get(event.id) is some(first) {
-      proof if first != event { dispute_is_first(events, at) }
-      if first != event { fail :repeated_event(event.id) }
-    } else {
-      firsts[event.id] = event
-    }
-  }
-
-  firsts.values()
-}
-
-// Whether an entry contradicts itself, as one may that was changed in the caller's storage.
-fn is_damaged(entry: Entry) -> Bool {
-  claim result == not is_intact(entry)
-
-  if entry.earliest > entry.latest { return true }
-  if entry.tally is some(tally) and contradicts(tally, entry) { return true }
-  if entry.is_rest and (entry.group is not none or entry.tally is not none) { return true }
-  if entry.members.size > 1 {
-    if entry.group is none and not entry.is_rest { return true }
-    if entry.representatives.any(event => event.is_urgent) { return true }
-  }
-
-  // Each representative has to use up a member.
-  var unshown = Set<Str>()
-  for member in entry.members { unshown.add(member) }
-  for event in entry.representatives {
-    if not unshown.swap_remove(event.id) { return true }
-  }
-
-  false
-}
-
-// Returns the events that no seen entry holds. A seen entry's members are fixed, so it fails if
-// keeping them would tell of an event twice, or hide an urgent one.
-fn unseen(events: [read Event], seen: [Entry]) -> List<read Event> fails Problem {
-  claim succeeds == can_keep(seen, events)
-  claim if fails problem { is_true_of(problem, events, seen) }
-  claim if succeeds {
-    are_same(result, events.filter(event => times_listed(seen, event.id) == 0))
-  }
-
-  sizes = entry_sizes(seen)
-  var fresh = List<read Event>()
-  for at, event in events {
-    invariant urgent_stand_alone(seen, events[..at])
-    invariant are_same(fresh, events[..at].filter(other => times_listed(seen, other.id) == 0))
-
-    if sizes.get(event.id) is some(size) {
-      if event.is_urgent and size > 1 { fail :urgent_in_seen_group(event.id) }
-    } else {
-      fresh.push(event)
-    }
-  }
-
-  fresh
-}
-
-// Returns the size of the entry that each member is in.
-fn entry_sizes(seen: [Entry]) -> Map<Str, Size> fails Problem {
-  claim succeeds == every id: Text { times_listed(seen, id) <= 1 }
-  claim if fails problem {
-    problem is :repeated_seen_member(id) and times_listed(seen, id) > 1
-  }
-
-  claim if succeeds {
-    every id: Text { times_listed(seen, id) == Int(result.has(id)) }
-  }
-
-  claim if succeeds {
-    every entry in seen {
-      every id in entry.members { result.get(id) == entry.members.size }
-    }
-  }
-
-  var sizes = Map<Str, Size>()
-  for done, entry in seen {
-    for at, member in entry.members {
-      invariant every id: Text {
-        times_listed(seen[..done], id) + entry.members[..at].count_of(id) == Int(sizes.has(id))
-      }
-
-      invariant every earlier in seen[..done] {
-        every id in earlier.members { sizes.get(id) == earlier.members.size }
-      }
-
-      invariant every id in entry.members[..at] { sizes.get(id) == entry.members.size }
-
-      prove entry.members.count_of(member) > entry.members[..at].count_of(member)
-      prove times_listed(seen, member)
-        >= times_listed(seen[..done], member) + entry.members.count_of(member)
-      if sizes.has(member) { fail :repeated_seen_member(member) }
-      sizes[member] = entry.members.size
-    }
-  }
-
-  sizes
-}
-
-// Marks each entry as seen, unless it shows one event as calm that's now urgent.
-fn keep_or_raise(seen: [Entry], events: [read Event]) -> List<Entry> {
-  claim are_kept_or_raised(result, seen, events)
-
-  var alarms = Map<Str, read Event>()
-  for at, event in events {
-    invariant every id, alarm in alarms {
-      alarm.id == id and alarm.is_urgent and any other in events { identical(other, alarm) }
-    }
-
-    invariant every other in events[..at] { not other.is_urgent or alarms.has(other.id) }
-
-    if event.is_urgent { alarms[event.id] = event }
-  }
-
-  seen.map(entry => {
-    is_calm_and_alone = entry.members.size == 1 and not entry.representatives[0].is_urgent
-    if is_calm_and_alone and alarms.get(entry.members[0]) is some(alarm) {
-      Entry {
-        members: [alarm.id],
-        representatives: [alarm],
-        group: none,
-        earliest: alarm.at,
-        latest: alarm.at,
-      }
-    } else {
-      Entry { ..entry, is_seen: true }
-    }
-  })
-}
-
-// The id settles a tie, so that the order in which the events were given makes no difference.
-fn oldest_first(take timeline: List<read Event>) -> List<read Event> {
-  proved require timeline.all_distinct(event => event.id)
-  claim is_permutation(result, timeline) and is_timeline(result)
-
-  timeline.sort_with((a, b) => (a.at, a.id[..]) < (b.at, b.id[..]))
-  timeline
-}
-
-fn new_entries(timeline: [read Event], ways: [Way], limit: RepresentativeLimit) -> List<Entry> {
-  proved require is_timeline(timeline)
-  claim every event in timeline { times_listed(result, event.id) == 1 }
-  claim every entry in result {
-    every id in entry.members {
-      any event in timeline { event.id == id }
-    }
-  }
-
-  claim every entry in result { not entry.is_seen and is_eligible(entry, timeline, ways) }
-  claim every entry in result { is_represented(entry, timeline, limit) }
-  claim every entry in result { shows_newest(entry, timeline, limit) }
-  claim every entry in result { is_dated(entry, timeline) }
-  claim every entry in result { is_tallied(entry, timeline) }
-  claim outdo_all_groups(result, timeline, ways)
-
-  bundles = grouping.bundle_all(timeline, ways)
-  entries = bundles.map(bundle => entry_of(bundle, timeline, ways, limit))
-  prove every position, event in timeline { times_listed(entries, event.id) == 1 } by {
-    listed_as_bundled(entries, bundles, event.id, position)
-  }
-
-  proof greedy_entries(entries, bundles, timeline, ways)
-  entries
-}
-
-fn entry_of(
-  bundle: Bundle,
-  timeline: [read Event],
-  ways: [Way],
-  limit: RepresentativeLimit,
-) -> Entry {
-  proved require is_timeline(timeline), grouping.is_allowed(bundle, timeline, ways)
-  claim every position, event in timeline {
-    result.members.count_of(event.id) == bundle.members.count_of(position)
-  }
-
-  claim every id in result.members {
-    any event in timeline { event.id == id }
-  }
-
-  claim not result.is_seen and is_eligible(result, timeline, ways)
-  claim is_represented(result, timeline, limit)
-  claim shows_newest(result, timeline, limit)
-  claim is_dated(result, timeline)
-  claim is_tallied(result, timeline)
-  claim stands_for(result, bundle, timeline, ways)
-
-  positions = bundle.members.reversed()
-  newest = timeline[positions[0]]
-  counted: Str? = if bundle.way is some(way) { ways[way].counted?.name } else { none }
-  entry = Entry {
-    members: positions.map(position => timeline[position].id),
-    representatives: choose(timeline, positions, counted, limit),
-    group: bundle.way.map(way => group_of(newest, ways[way])),
-    earliest: timeline[bundle.members[0]].at,
-    latest: newest.at,
-    tally: counted.map(name => tally_of(timeline, positions, name)),
-  }
-
-  proof ids_are_counted(entry.members, bundle.members, timeline)
-  proof if entry.tally is some(tally) {
-    tally_is_of_members(entry, tally, bundle.members, timeline)
-  }
-
-  proof if bundle.way is some(way) { group_is_allowed(entry, bundle.members, ways[way], timeline) }
-  entry
-}
-
-fn group_of(member: Event, way: Way) -> Group {
-  claim describes(result, way, member)
-
-  var shared = Map<Text, Text>()
-  for name in way.shared {
-    shared[name] = member.traits.get(name) else panic("a member has all of its way's traits")
-  }
-
-  Group { way: way.name, shared }
-}
-
-fn newest_first(take entries: List<Entry>) -> List<Entry> {
-  claim is_permutation(result, entries) and is_newest_first(result)
-
-  entries.sort_with(is_newer)
-  entries
-}
-
-fn is_newer(a: Entry, b: Entry) -> Bool {
-  (a.latest, a.members[0][..]) > (b.latest, b.members[0][..])
-}
-
 // The claims above are written in these terms.
 
 // Whether a way allows two events in one group. It subtracts microseconds, since importers can't
@@ -664,49 +415,6 @@ pub spec fn urgent_stand_alone(entries: [Entry], events: [Event]) -> Bool {
   }
 }
 
-pub spec fn was_seen_urgent(id: Str, seen: [Entry]) -> Bool {
-  any entry in seen {
-    any shown in entry.representatives { shown.id == id and shown.is_urgent }
-  }
-}
-
-// Whether an entry has one member, and shows it as calm though it's now urgent.
-pub spec fn hides_alarm(entry: Entry, events: [Event]) -> Bool {
-  entry.members.size == 1
-    and not entry.representatives[0].is_urgent
-    and any event in events { event.id == entry.members[0] and event.is_urgent }
-}
-
-// Whether an entry is unseen, and shows just this event as it is now.
-pub spec fn is_new_and_alone(entry: Entry, event: Event) -> Bool {
-  not entry.is_seen
-    and entry.group is none
-    and entry.tally is none
-    and not entry.is_rest
-    and entry.members.size == 1
-    and entry.members[0] == event.id
-    and identical(entry.representatives[0], event)
-    and entry.earliest == event.at
-    and entry.latest == event.at
-}
-
-pub spec fn are_intact(entries: [Entry]) -> Bool {
-  every entry in entries { is_intact(entry) }
-}
-
-// Whether an entry agrees with itself, whatever the events are.
-pub spec fn is_intact(entry: Entry) -> Bool {
-  (every shown in entry.representatives { entry.members.has(shown.id) })
-    and entry.representatives.all_distinct(shown => shown.id)
-    and entry.earliest <= entry.latest
-    and (if entry.tally is some(tally) { fits(tally, entry) })
-    and (if entry.is_rest { entry.group is none and entry.tally is none })
-    and if entry.members.size > 1 {
-      (entry.group is not none or entry.is_rest)
-        and every shown in entry.representatives { not shown.is_urgent }
-    }
-}
-
 // Whether a tally could be that of an entry, whatever the events are.
 pub spec fn fits(tally: Tally, entry: Entry) -> Bool {
   opaque
@@ -732,59 +440,6 @@ pub spec fn none_shown_twice(entries: [Entry]) -> Bool {
       }
     }
   }
-}
-
-// Whether the seen entries can stay as they are without breaking another rule.
-pub spec fn can_keep(seen: [Entry], events: [Event]) -> Bool {
-  urgent_stand_alone(seen, events) and every id: Text { times_listed(seen, id) <= 1 }
-}
-
-pub spec fn is_true_of(problem: Problem, events: [Event], seen: [Entry]) -> Bool {
-  match problem {
-    :repeated_event(id) => is_disputed(id, events)
-    :repeated_seen_member(id) => times_listed(seen, id) > 1
-    :urgent_in_seen_group(id) => (any event in events { event.id == id and event.is_urgent })
-      and any entry in seen { entry.members.has(id) and entry.members.size > 1 }
-    :damaged_seen_entry(id) => any entry in seen { entry.members[0] == id and not is_intact(entry) }
-  }
-}
-
-// Whether two events have this id, and differ. `==` ignores the order in which traits were set.
-pub spec fn is_disputed(id: Str, events: [Event]) -> Bool {
-  any a in events {
-    any b in events { a.id == id and b.id == id and a != b }
-  }
-}
-
-pub spec fn repeats_are_exact(events: [Event]) -> Bool {
-  every a in events {
-    every b in events { a.id != b.id or a == b }
-  }
-}
-
-// Whether an entry is one event, or a group that some way allows.
-pub spec fn is_eligible(entry: Entry, events: [Event], ways: [Way]) -> Bool {
-  if entry.is_rest { return false }
-  if entry.group is none { return entry.members.size == 1 and entry.tally is none }
-  any way in ways { is_grouped_by(entry, way, events) }
-}
-
-// Whether a way allows an entry's members, and the entry says truly why they're together.
-pub spec fn is_grouped_by(entry: Entry, way: Way, events: [Event]) -> Bool {
-  group = entry.group else return false
-  entry.members.size >= way.min_size and counts_as_asked(entry.tally, way) and every a in events {
-    if entry.members.has(a.id) {
-      describes(group, way, a) and every b in events {
-        if entry.members.has(b.id) { may_share(a, b, way) }
-      }
-    }
-  }
-}
-
-// Whether there's a tally just if the way counts a trait, and it has enough values of that trait.
-pub spec fn counts_as_asked(tally: Tally?, way: Way) -> Bool {
-  counted = way.counted else return tally is none
-  tally is some(made) and made.name == counted.name and made.values.size >= counted.min_values
 }
 
 // Whether any tally that an entry has is true of its members, and in order.
@@ -827,13 +482,6 @@ pub spec fn comes_first(a: Str, b: Str, values: [Str]) -> Bool {
 }
 
 pub spec fn first_at(value: Str, values: [Str]) -> Int { values.find(value) else values.size }
-
-// Whether a group has the way's name, a member's values of the way's traits, and no other values.
-pub spec fn describes(group: Group, way: Way, member: Event) -> Bool {
-  group.way == way.name
-    and (every name in way.shared { group.shared.get(name) == member.traits.get(name) })
-    and every name: Text { group.shared.has(name) == way.shared.has(name) }
-}
 
 // Whether a way would allow these, out of all the events, as a group.
 pub spec fn is_possible_group(members: [Event], way: Way, events: [Event]) -> Bool {
@@ -956,102 +604,6 @@ pub spec fn is_accounted_for(member: Event, shown: [Event], counted: Str?, limit
   (any event in shown {
     are_alike(event, member, counted) and not is_older(event, member)
   }) or (shown.size == limit and every event in shown { is_older(member, event) })
-}
-
-pub spec fn is_older(a: Event, b: Event) -> Bool { is_before(a.at, a.id, b.at, b.id) }
-
-// Whether one event counts as older than another. The id settles a tie.
-pub spec fn is_before(at: Moment, id: Str, other_at: Moment, other_id: Str) -> Bool {
-  at < other_at or (at == other_at and id < other_id)
-}
-
-// Whether an entry's members are newest first, from its `latest` time down to its `earliest`.
-pub spec fn is_dated(entry: Entry, events: [Event]) -> Bool {
-  opaque
-  every at, id in entry.members {
-    every event in events {
-      if event.id == id {
-        entry.earliest <= event.at <= entry.latest
-          and (at > 0 or event.at == entry.latest)
-          and (at < entry.members.size - 1 or event.at == entry.earliest)
-          and every newer in events {
-            if at > 0 and newer.id == entry.members[at - 1] { is_older(event, newer) }
-          }
-      }
-    }
-  }
-}
-
-pub spec fn is_newest_first(entries: [Entry]) -> Bool {
-  opaque
-  every later, older in entries {
-    every newer in entries[..later] {
-      not is_before(newer.latest, newer.members[0], older.latest, older.members[0])
-    }
-  }
-}
-
-pub spec fn is_new_rest(entry: Entry) -> Bool { entry.is_rest and not entry.is_seen }
-
-// An urgent event stands alone, so it's the first representative of its entry.
-pub spec fn is_new_and_calm(entry: Entry) -> Bool {
-  not entry.is_seen and not entry.representatives[0].is_urgent
-}
-
-pub spec fn new_count(entries: [Entry]) -> Int { entries.count(entry => not entry.is_seen) }
-
-pub spec fn is_among(entry: Entry, entries: [Entry]) -> Bool {
-  any other in entries { identical(other, entry) }
-}
-
-// Whether each entry but the new rest is as it is in the whole digest, and each that's missing was
-// new and calm, and has all its members in that rest.
-pub spec fn only_gathers(fitted: [Entry], whole: [Entry]) -> Bool {
-  opaque
-  (every entry in fitted { is_new_rest(entry) or is_among(entry, whole) })
-    and every entry in whole {
-      is_among(entry, fitted)
-        or (is_new_and_calm(entry) and any rest in fitted {
-          is_new_rest(rest) and every id in entry.members { rest.members.has(id) }
-        })
-    }
-}
-
-// Whether each new, calm entry that's kept is larger than any that's gathered, or is as large and
-// doesn't come after it.
-pub spec fn keeps_largest(fitted: [Entry], whole: [Entry]) -> Bool {
-  opaque
-  every kept in fitted {
-    every gathered in whole {
-      if is_new_and_calm(kept) and not kept.is_rest and not is_among(gathered, fitted) {
-        has_first_right(kept, gathered)
-      }
-    }
-  }
-}
-
-pub spec fn has_first_right(a: Entry, b: Entry) -> Bool {
-  if a.members.size != b.members.size { return a.members.size > b.members.size }
-  not is_before(a.latest, a.members[0], b.latest, b.members[0])
-}
-
-// Whether a digest that fits is unchanged, and any other fills its lines and has one new rest.
-// There are as many lines as the limit, but at least one for each urgent entry and one more.
-pub spec fn fills(fitted: [Entry], whole: [Entry], limit: Int) -> Bool {
-  opaque
-  lines = max(limit, new_count(whole) - whole.count(is_new_and_calm) + 1)
-  if new_count(whole) <= lines { return identical(fitted, whole) }
-  new_count(fitted) == lines and fitted.count(is_new_rest) == 1
-}
-
-// `stet test --coverage` runs claims, and gets `identical` wrong if just one of its lists holds
-// borrows. Passing them both through here avoids that.
-spec fn are_same(a: [Event], b: [Event]) -> Bool { identical(a, b) }
-
-spec fn is_timeline(events: [Event]) -> Bool {
-  events.all_distinct(event => event.id) and every later, newer in events {
-    every earlier in 0..later { is_older(events[earlier], newer) }
-  }
 }
 
 spec fn has_known_members(entry: Entry, events: [Event]) -> Bool {

@@ -112,7 +112,60 @@ fn rest_of(timeline: [read Event], limit: RepresentativeLimit) -> Entry {
   rest
 }
 
-// The claims above are written in these terms.
+// The claims above, and those of `fold`, are written in these terms.
+
+pub spec fn is_new_rest(entry: Entry) -> Bool { entry.is_rest and not entry.is_seen }
+
+// An urgent event stands alone, so it's the first representative of its entry.
+pub spec fn is_new_and_calm(entry: Entry) -> Bool {
+  not entry.is_seen and not entry.representatives[0].is_urgent
+}
+
+pub spec fn new_count(entries: [Entry]) -> Int { entries.count(entry => not entry.is_seen) }
+
+pub spec fn is_among(entry: Entry, entries: [Entry]) -> Bool {
+  any other in entries { identical(other, entry) }
+}
+
+// Whether each entry but the new rest is as it is in the whole digest, and each that's missing was
+// new and calm, and has all its members in that rest.
+pub spec fn only_gathers(fitted: [Entry], whole: [Entry]) -> Bool {
+  opaque
+  (every entry in fitted { is_new_rest(entry) or is_among(entry, whole) })
+    and every entry in whole {
+      is_among(entry, fitted)
+        or (is_new_and_calm(entry) and any rest in fitted {
+          is_new_rest(rest) and every id in entry.members { rest.members.has(id) }
+        })
+    }
+}
+
+// Whether each new, calm entry that's kept is larger than any that's gathered, or is as large and
+// doesn't come after it.
+pub spec fn keeps_largest(fitted: [Entry], whole: [Entry]) -> Bool {
+  opaque
+  every kept in fitted {
+    every gathered in whole {
+      if is_new_and_calm(kept) and not kept.is_rest and not is_among(gathered, fitted) {
+        has_first_right(kept, gathered)
+      }
+    }
+  }
+}
+
+pub spec fn has_first_right(a: Entry, b: Entry) -> Bool {
+  if a.members.size != b.members.size { return a.members.size > b.members.size }
+  not is_before(a.latest, a.members[0], b.latest, b.members[0])
+}
+
+// Whether a digest that fits is unchanged, and any other fills its lines and has one new rest.
+// There are as many lines as the limit, but at least one for each urgent entry and one more.
+pub spec fn fills(fitted: [Entry], whole: [Entry], limit: Int) -> Bool {
+  opaque
+  lines = max(limit, new_count(whole) - whole.count(is_new_and_calm) + 1)
+  if new_count(whole) <= lines { return identical(fitted, whole) }
+  new_count(fitted) == lines and fitted.count(is_new_rest) == 1
+}
 
 spec fn has_calm_members(entry: Entry, events: [Event]) -> Bool {
   has_known_members(entry, events) and every event in events {
