@@ -1,4 +1,7 @@
 // Folds a list of events into digest entries, by whichever shared traits cover the most.
+//
+// This file has the public types, and `fold` with its claims. Each of its steps is a part, which
+// ends with the terms that claims use for that step. The other terms are in terms/, by subject.
 
 pub module
 
@@ -9,6 +12,7 @@ import ./tallies { contradicts, tally_of, values_at }
 import ./windows { Rival, is_varied }
 
 part checking, entries, fitting, ordering, raising
+part terms/grouping, terms/members, terms/representatives, terms/tallies
 part proofs/copies, proofs/digests, proofs/fitting
 
 // Something that happened. Its traits are what it may have in common with others, such as
@@ -385,229 +389,4 @@ fn whole_digest(
   proof alarms_are_shown(entries, seen, events, ways, max_representatives)
   proof shown_once(entries)
   entries
-}
-
-// The claims above are written in these terms.
-
-// Whether a way allows two events in one group. It subtracts microseconds, since importers can't
-// assume a claim that rests on a `proved require` that subtracts Moments.
-pub spec fn may_share(a: Event, b: Event, way: Way) -> Bool {
-  not a.is_urgent
-    and not b.is_urgent
-    and (a.at.micros() - b.at.micros()).abs() <= way.span.micros()
-    and (if way.counted is some(counted) {
-      a.traits.has(counted.name) and b.traits.has(counted.name)
-    })
-    and every name in way.shared {
-      a.traits.has(name) and a.traits.get(name) == b.traits.get(name)
-    }
-}
-
-pub spec fn times_listed(entries: [Entry], id: Str) -> Int {
-  entries.sum(entry => entry.members.count_of(id))
-}
-
-pub spec fn urgent_stand_alone(entries: [Entry], events: [Event]) -> Bool {
-  every entry in entries {
-    every event in events {
-      if event.is_urgent and entry.members.has(event.id) { entry.members.size == 1 }
-    }
-  }
-}
-
-// Whether a tally could be that of an entry, whatever the events are.
-pub spec fn fits(tally: Tally, entry: Entry) -> Bool {
-  opaque
-  (every listed in tally.values { listed.count >= 1 })
-    and tally.values.sum(listed => listed.count) == entry.members.size
-    and tally.values.all_distinct(listed => listed.value)
-    and entry.representatives.all_distinct(shown => shown.traits.get(tally.name))
-    and every shown in entry.representatives {
-      any listed in tally.values { shown.traits.get(tally.name) == listed.value }
-    }
-}
-
-pub spec fn is_shown(value: Str, name: Str, representatives: [Event]) -> Bool {
-  any shown in representatives { shown.traits.get(name) == value }
-}
-
-pub spec fn none_shown_twice(entries: [Entry]) -> Bool {
-  opaque
-  every later, entry in entries {
-    every earlier in 0..later {
-      every shown in entry.representatives {
-        every other in entries[earlier].representatives { shown.id != other.id }
-      }
-    }
-  }
-}
-
-// Whether any tally that an entry has is true of its members, and in order.
-pub spec fn is_tallied(entry: Entry, events: [Event]) -> Bool {
-  opaque
-  tally = entry.tally else return true
-  values = entry.members.map(id => value_of(id, tally.name, events))
-  is_tally_of(tally.values, values) and is_in_tally_order(tally.values, values)
-}
-
-// By `may_share`, a member of a group is never without its counted trait.
-pub spec fn value_of(id: Str, name: Str, events: [Event]) -> Str {
-  events.first_where(event => event.id == id)?.traits.get(name) else ""
-}
-
-pub spec fn is_tally_of(tally: [ValueCount], values: [Str]) -> Bool {
-  opaque
-  tally.all_distinct(listed => listed.value)
-    and tally.sum(listed => listed.count) == values.size
-    and (every listed in tally {
-      listed.count >= 1 and listed.count == values.count_of(listed.value)
-    })
-    and every value in values {
-      any listed in tally { listed.value == value }
-    }
-}
-
-// `values` has each member's value, newest first.
-pub spec fn is_in_tally_order(tally: [ValueCount], values: [Str]) -> Bool {
-  opaque
-  every later, b in tally {
-    every a in tally[..later] {
-      a.count > b.count or (a.count == b.count and comes_first(a.value, b.value, values))
-    }
-  }
-}
-
-pub spec fn comes_first(a: Str, b: Str, values: [Str]) -> Bool {
-  first_at(a, values) < first_at(b, values)
-}
-
-pub spec fn first_at(value: Str, values: [Str]) -> Int { values.find(value) else values.size }
-
-// Whether a way would allow these, out of all the events, as a group.
-pub spec fn is_possible_group(members: [Event], way: Way, events: [Event]) -> Bool {
-  opaque
-  members.size >= way.min_size
-    and members.all_distinct(member => member.id)
-    and is_part_of(members, events)
-    and has_enough_values(members, way)
-    and every a in members {
-      every b in members { may_share(a, b, way) }
-    }
-}
-
-pub spec fn has_enough_values(members: [Event], way: Way) -> Bool {
-  opaque
-  if way.counted is some(counted) {
-    different(members.map(member => member.traits.get(counted.name) else "")).size
-      >= counted.min_values
-  }
-}
-
-// Returns each of the values once.
-pub spec fn different(values: [Str]) -> [Str] {
-  opaque
-
-  claim result.all_distinct(value => value)
-  claim every value: Str { result.has(value) == values.has(value) }
-
-  last = values.last() else return []
-  before = different(values[..values.size - 1])
-  if before.has(last) { before } else { before + [last] }
-}
-
-pub spec fn is_part_of(part: [Event], events: [Event]) -> Bool {
-  every member in part {
-    any event in events { identical(event, member) }
-  }
-}
-
-pub spec fn are_unseen(events: [Event], seen: [Entry]) -> Bool {
-  every event in events { times_listed(seen, event.id) == 0 }
-}
-
-pub spec fn are_all_single(events: [Event], entries: [Entry]) -> Bool {
-  opaque
-  every event in events {
-    any entry in entries {
-      entry.group is none and not entry.is_rest and entry.members.has(event.id)
-    }
-  }
-}
-
-// Whether a new group has one of a rival's members, and had as good a right to it. `preference` is
-// the position of the rival's way.
-pub spec fn prevails(
-  entry: Entry,
-  rival: [Event],
-  preference: Int,
-  events: [Event],
-  ways: [Way],
-) -> Bool {
-  opaque
-  not entry.is_seen
-    and (any member in rival { entry.members.has(member.id) })
-    and any chosen, way in ways {
-      is_grouped_by(entry, way, events) and ranks_as_high(entry, chosen, rival, preference)
-    }
-}
-
-// The larger group ranks higher, then the one whose way comes first, then the one that starts
-// first.
-pub spec fn ranks_as_high(entry: Entry, chosen: Int, rival: [Event], preference: Int) -> Bool {
-  if entry.members.size != rival.size { return entry.members.size > rival.size }
-  if chosen != preference { return chosen < preference }
-  every member in rival {
-    not is_before(member.at, member.id, entry.earliest, entry.members[entry.members.size - 1])
-  }
-}
-
-pub spec fn is_represented(entry: Entry, events: [Event], limit: Int) -> Bool {
-  opaque
-  entry.representatives.size <= limit
-    and entry.representatives.all_distinct(event => event.id)
-    and entry.representatives[0].id == entry.members[0]
-    and every shown in entry.representatives {
-      entry.members.has(shown.id) and any event in events { identical(event, shown) }
-    }
-}
-
-pub spec fn shows_newest(entry: Entry, events: [Event], limit: Int) -> Bool {
-  opaque
-  counted: Str? = entry.tally?.name
-  are_newest_unlike(entry.representatives, counted) and every event in events {
-    if entry.members.has(event.id) {
-      is_accounted_for(event, entry.representatives, counted, limit)
-    }
-  }
-}
-
-// Whether two events have one value of the counted trait, or if there's none, the same traits.
-pub spec fn are_alike(a: Event, b: Event, counted: Str?) -> Bool {
-  if counted is some(name) {
-    a.traits.get(name) == b.traits.get(name)
-  } else {
-    a.traits == b.traits
-  }
-}
-
-// Whether these events are newest first, and no two are alike.
-pub spec fn are_newest_unlike(shown: [Event], counted: Str?) -> Bool {
-  every later, older in shown {
-    every earlier in 0..later {
-      is_older(older, shown[earlier]) and not are_alike(older, shown[earlier], counted)
-    }
-  }
-}
-
-// Whether a member is shown, or a newer one like it is, or newer ones have used up the room.
-pub spec fn is_accounted_for(member: Event, shown: [Event], counted: Str?, limit: Int) -> Bool {
-  (any event in shown {
-    are_alike(event, member, counted) and not is_older(event, member)
-  }) or (shown.size == limit and every event in shown { is_older(member, event) })
-}
-
-spec fn has_known_members(entry: Entry, events: [Event]) -> Bool {
-  every id in entry.members {
-    any event in events { event.id == id }
-  }
 }
