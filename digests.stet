@@ -13,7 +13,8 @@ import ./windows { Rival, is_varied }
 
 part checking, entries, fitting, ordering, raising
 part terms/grouping, terms/members, terms/representatives, terms/tallies
-part proofs/copies, proofs/digests, proofs/fitting
+part proofs/copies, proofs/digests, proofs/entries, proofs/fitting, proofs/largest_first
+part proofs/raising, proofs/tallies
 
 // Something that happened. Its traits are what it may have in common with others, such as
 // "actor" = "Ann". Ids, and traits' names and values, are compared exactly as they're spelled.
