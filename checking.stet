@@ -32,6 +32,10 @@ fn without_copies(events: [Event]) -> List<read Event> fails Problem {
   firsts.values()
 }
 
+fn check_intact(seen: [Entry]) fails Problem {
+  if seen.first_where(is_damaged) is some(entry) { fail :damaged_seen_entry(entry.members[0]) }
+}
+
 // Whether an entry contradicts itself, as one may that was changed in the caller's storage.
 fn is_damaged(entry: Entry) -> Bool {
   claim result == not is_intact(entry)

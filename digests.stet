@@ -354,7 +354,7 @@ fn whole_digest(
     not result.any(is_new_rest) and is_greedy(result, events, ways, seen)
   }
 
-  if seen.first_where(is_damaged) is some(entry) { fail :damaged_seen_entry(entry.members[0]) }
+  check_intact(seen)
   fresh = unseen(events, seen)
   timeline = oldest_first(fresh)
   made = new_entries(timeline, ways, max_representatives)
