@@ -1,8 +1,8 @@
 import json
-import ./samples { by_actor, by_file, details, edited, minute, on_file, on_files, with_urgent }
-
-// Writes each entry's members, as in "c b | a".
-fn outline(entries: [Entry]) -> Text { entries.map(entry => entry.members.join(" ")).join(" | ") }
+import ./tests/samples {
+  as_seen, by_actor, by_file, details, edited, minute, on_file, on_files, outline, read_back,
+  unseen_alone, urgent, with_urgent,
+}
 
 test "no events make an empty digest" { expect fold([], [by_actor(10m, 2)]).is_empty() }
 
@@ -18,7 +18,7 @@ test "two different events with one id are refused" {
 
 test "one person editing twelve files is one entry" {
   events = List.filled_by(12, n => edited("e{n}", n, "Ann", "file {n}"))
-  [entry] = fold(events, [by_file(1h, 2), by_actor(1h, 2)]) else panic("expected one entry")
+  [entry] = fold(events, [by_file(), by_actor()]) else panic("expected one entry")
   expect entry.group == Group { way: "by actor", shared: Map.of_pairs([("actor", "Ann")]) }
   expect entry.members.size == 12 and entry.earliest == minute(0) and entry.latest == minute(11)
 }
@@ -29,18 +29,18 @@ fn contested() -> List<Event> {
 }
 
 test "of two groups of one size, the earlier way's is taken" {
-  expect outline(fold(contested(), [by_actor(1h, 2), by_file(1h, 2)])) == "c | b a"
-  expect outline(fold(contested(), [by_file(1h, 2), by_actor(1h, 2)])) == "c a | b"
+  expect outline(fold(contested(), [by_actor(), by_file()])) == "c | b a"
+  expect outline(fold(contested(), [by_file(), by_actor()])) == "c a | b"
 }
 
 test "a larger group beats a preferred one" {
   events = contested() + [edited("d", 4, "Cy", "x")]
-  expect outline(fold(events, [by_actor(1h, 2), by_file(1h, 2)])) == "d c a | b"
+  expect outline(fold(events, [by_actor(), by_file()])) == "d c a | b"
 }
 
 test "a way's minimum doesn't hold back another way's smaller group" {
   events = contested() + [edited("d", 4, "Cy", "x")]
-  expect outline(fold(events, [by_file(1h, 4), by_actor(1h, 2)])) == "d | c | b a"
+  expect outline(fold(events, [by_file(1h, 4), by_actor()])) == "d | c | b a"
 }
 
 fn edits_by_ann(minutes: [Int]) -> List<Event> { minutes.map(at => edited("{at}", at, "Ann", "x")) }
@@ -60,7 +60,7 @@ test "two ways may have one name, and each keeps its own span and minimum" {
 }
 
 test "a way whose minimum is 1 makes groups of the events that no larger group took" {
-  entries = fold(contested(), [by_file(1h, 1), by_actor(1h, 2)])
+  entries = fold(contested(), [by_file(1h, 1), by_actor()])
   expect outline(entries) == "c a | b"
   expect entries[1].group == Group { way: "by file", shared: Map.of_pairs([("file", "y")]) }
 }
@@ -74,14 +74,14 @@ test "a way's minimum is 2 unless it's given" {
 test "an urgent event stands alone, and doesn't count toward a minimum" {
   var events = edits_by_ann([1, 2, 3])
   events[1].is_urgent = true
-  expect outline(fold(events, [by_actor(1h, 2)])) == "3 1 | 2"
+  expect outline(fold(events, [by_actor()])) == "3 1 | 2"
   expect outline(fold(events, [by_actor(1h, 3)])) == "3 | 2 | 1"
   expect fold(events, [by_actor(1h, 1)])[1].group is none
 }
 
 test "events don't share a trait by both lacking it" {
   events = ["a", "b"].map(id => Event { id, at: minute(0) })
-  expect outline(fold(events, [by_actor(1h, 2)])) == "b | a"
+  expect outline(fold(events, [by_actor()])) == "b | a"
   expect outline(fold(events, [Way { name: "anything", shared: [], span: 0s }])) == "b a"
 }
 
@@ -92,7 +92,7 @@ test "the values of several traits aren't run together" {
 }
 
 test "a trait that a way lists twice is shared once" {
-  entries = fold(on_files("xx"), [Way { ..by_file(1h, 2), shared: ["file", "file"] }])
+  entries = fold(on_files("xx"), [Way { ..by_file(), shared: ["file", "file"] }])
   expect outline(entries) == "b a" and details(entries[0]) == "b +1, 0 to 1"
   expect entries[0].group == Group { way: "by file", shared: Map.of_pairs([("file", "x")]) }
 }
@@ -107,76 +107,77 @@ test "the first and last times that there are can be told apart" {
 }
 
 // Folds edits of one file, a minute apart, and writes their entry, as in "Bo Ann +2".
-fn shown(actors: [Str], limit: RepresentativeLimit) -> Text {
+fn shown_actors(actors: [Str], limit: RepresentativeLimit) -> Text {
   events = List.filled_by(actors.size, n => edited("e{n}", n, actors[n], "x"))
-  entry = fold(events, [by_file(1h, 2)], max_representatives: limit)[0]
+  entry = fold(events, [by_file()], max_representatives: limit)[0]
   names = entry.representatives.filter_map(event => event.traits.get("actor"))
   "{names.join(" ")} +{entry.other_count()}"
 }
 
 test "an entry shows its newest members, and counts the others" {
-  expect shown(["Ann", "Bo", "Cy", "Di", "Ed"], 3) == "Ed Di Cy +2"
-  expect shown(["Ann", "Bo"], 1) == "Bo +1"
-  expect shown(["Ann", "Bo"], Int.max_value()) == "Bo Ann +0"
-  expect shown(["Ann"], 3) == "Ann +0"
+  expect shown_actors(["Ann", "Bo", "Cy", "Di", "Ed"], 3) == "Ed Di Cy +2"
+  expect shown_actors(["Ann", "Bo"], 1) == "Bo +1"
+  expect shown_actors(["Ann", "Bo"], Int.max_value()) == "Bo Ann +0"
+  expect shown_actors(["Ann"], 3) == "Ann +0"
 }
 
 test "a member that reads like one already shown is counted, and not shown" {
-  expect shown(["Bo", "Ann", "Ann", "Ann"], 3) == "Ann Bo +2"
+  expect shown_actors(["Bo", "Ann", "Ann", "Ann"], 3) == "Ann Bo +2"
 }
 
 test "the order of an event's traits doesn't make it look different" {
   swapped = Map<Text, Text>.of_pairs([("file", "x"), ("actor", "Ann")])
   events = [edited("a", 1, "Ann", "x"), Event { id: "b", at: minute(2), traits: swapped }]
-  expect fold(events, [by_file(1h, 2)])[0].representatives == [events[1]]
+  expect fold(events, [by_file()])[0].representatives == [events[1]]
 }
 
 test "a seen group gains no members, and newcomers make their own" {
-  ways = [by_actor(1h, 2)]
+  ways = [by_actor()]
   seen = fold(edits_by_ann([1, 2]), ways)
   entries = fold(edits_by_ann([0, 1, 2, 3]), ways, seen)
-  expect outline(entries) == "3 0 | 2 1"
-  expect not entries[0].is_seen and entries[1] == Entry { ..seen[0], is_seen: true }
+  expect outline(entries) == "3 0 | seen 2 1"
+  expect not entries[0].is_seen and entries[1..] == as_seen(seen)
 }
 
 test "a seen single entry isn't drawn into a group" {
-  ways = [by_actor(1h, 2)]
-  expect outline(fold(edits_by_ann([1, 2]), ways, seen: fold(edits_by_ann([1]), ways))) == "2 | 1"
+  ways = [by_actor()]
+  expect outline(fold(edits_by_ann([1, 2]), ways, seen: fold(edits_by_ann([1]), ways)))
+    == "2 | seen 1"
 }
 
 test "a seen group loses no members to a larger one" {
-  ways = [by_actor(1h, 2), by_file(1h, 2)]
+  ways = [by_actor(), by_file()]
   seen = fold(contested(), ways).filter(entry => entry.group is not none)
   events = contested() + [edited("d", 4, "Cy", "x"), edited("e", 5, "Di", "x")]
   expect outline(fold(events, ways)) == "e d c a | b"
-  expect outline(fold(events, ways, seen)) == "e d c | b a"
+  expect outline(fold(events, ways, seen)) == "e d c | seen b a"
 }
 
 test "a seen entry outlasts its events and its way" {
-  seen = fold(edits_by_ann([1, 2]), [by_actor(1h, 2)])
-  expect fold([], [], seen, max_representatives: 1) == [Entry { ..seen[0], is_seen: true }]
+  seen = fold(edits_by_ann([1, 2]), [by_actor()])
+  expect fold([], [], seen, max_representatives: 1) == as_seen(seen)
 }
 
 test "a seen group keeps its times and its place, though its events have moved" {
-  seen = fold(on_files("xx"), [by_file(1h, 2)])
+  seen = fold(on_files("xx"), [by_file()])
   events = [on_file("a", "x", 20), on_file("b", "x", 21), on_file("c", "x", 5)]
-  entries = fold(events, [by_file(1h, 2)], seen)
+  entries = fold(events, [by_file()], seen)
   expect entries == [unseen_alone(events[2])] + as_seen(seen)
   expect details(entries[1]) == "b +1, 0 to 1"
 }
 
 test "seen entries that overlap are refused" {
-  seen = fold(edits_by_ann([1, 2]), [by_actor(1h, 2)]) + fold(edits_by_ann([2]), [])
+  seen = fold(edits_by_ann([1, 2]), [by_actor()]) + fold(edits_by_ann([2]), [])
   expect fold([], [], seen) fails :repeated_seen_member("2")
 }
 
 test "an event that has become urgent is refused in a seen group, but not in an entry of its own" {
   var events = edits_by_ann([1, 2])
-  grouped = fold(events, [by_actor(1h, 2)])
+  grouped = fold(events, [by_actor()])
   apart = fold(events, [])
   events[0].is_urgent = true
   expect fold(events, [], seen: grouped) fails :urgent_in_seen_group("1")
-  expect outline(fold(events, [], seen: apart)) == "2 | 1"
+  expect outline(fold(events, [], seen: apart)) == "seen 2 | 1"
 }
 
 test "a seen single entry is raised when its event becomes urgent, as if it had been left out" {
@@ -188,8 +189,8 @@ test "a seen single entry is raised when its event becomes urgent, as if it had 
 }
 
 test "a calm event with a seen member's id counts as that member, however it differs" {
-  seen = fold(edits_by_ann([1, 2]), [by_actor(1h, 2)])
-  expect fold([edited("1", 9000, "Bo", "y")], [], seen) == [Entry { ..seen[0], is_seen: true }]
+  seen = fold(edits_by_ann([1, 2]), [by_actor()])
+  expect fold([edited("1", 9000, "Bo", "y")], [], seen) == as_seen(seen)
 }
 
 test "an entry that's given twice as seen is refused" {
@@ -197,114 +198,88 @@ test "an entry that's given twice as seen is refused" {
   expect fold([], [], seen + seen) fails :repeated_seen_member("1")
 }
 
-// The tests of alarms and damage have one way, and events whose traits are all alike.
-fn one_file(min_size: MinSize = 2) -> List<Way> {
-  [Way { name: "one file", shared: ["file"], span: 1h, min_size }]
-}
-
-fn calm(id: Str, at: Int) -> Event {
-  Event { id, at: minute(at), traits: Map.of_pairs([("file", "x")]) }
-}
-
-fn urgent(id: Str, at: Int) -> Event { Event { ..calm(id, at), is_urgent: true } }
-
-fn as_seen(entries: [Entry]) -> List<Entry> {
-  entries.map(entry => Entry { ..entry, is_seen: true })
-}
-
-fn read_back(entries: [Entry]) -> List<Entry> { json.decode<List<Entry>>(json.encode(entries)) }
-
-fn unseen_alone(event: Event) -> Entry {
-  Entry {
-    members: [event.id],
-    representatives: [event],
-    group: none,
-    earliest: event.at,
-    latest: event.at,
-  }
-}
-
 test "an alarm is raised until it's been seen urgent" {
-  seen = fold([calm("a", 0)], one_file())
-  events = [urgent("a", 0), calm("b", 1), calm("c", 2)]
-  entries = fold(events, one_file(), seen)
+  seen = fold([on_file("a", "x", 0)], [by_file()])
+  events = with_urgent(on_files("xxx"), ["a"])
+  entries = fold(events, [by_file()], seen)
   expect outline(entries) == "c b | a"
-  expect not entries[0].is_seen and entries[1] == unseen_alone(urgent("a", 0))
+  expect not entries[0].is_seen and entries[1] == unseen_alone(urgent(on_file("a", "x", 0)))
 
   // Seeing the group doesn't quiet the alarm.
-  expect fold(events, one_file(), seen + [entries[0]]) == as_seen(entries[..1]) + [entries[1]]
+  expect fold(events, [by_file()], seen + [entries[0]]) == as_seen(entries[..1]) + [entries[1]]
 
-  expect fold(events, one_file(), seen: entries) == as_seen(entries)
-  expect fold([calm("a", 0), calm("b", 1), calm("c", 2)], one_file(), seen: entries)
-    == as_seen(entries)
+  expect fold(events, [by_file()], seen: entries) == as_seen(entries)
+  expect fold(on_files("xxx"), [by_file()], seen: entries) == as_seen(entries)
 }
 
 test "an undelivered alarm is lost if it's given as seen, or turns calm before the next call" {
-  seen = fold([calm("a", 0)], one_file())
-  undelivered = fold([urgent("a", 0)], one_file(), seen)
-  expect undelivered == [unseen_alone(urgent("a", 0))]
-  expect fold([urgent("a", 0)], one_file(), seen: undelivered) == as_seen(undelivered)
-  expect fold([calm("a", 0)], one_file(), seen) == as_seen(seen)
+  a = on_file("a", "x", 0)
+  seen = fold([a], [by_file()])
+  undelivered = fold([urgent(a)], [by_file()], seen)
+  expect undelivered == [unseen_alone(urgent(a))]
+  expect fold([urgent(a)], [by_file()], seen: undelivered) == as_seen(undelivered)
+  expect fold([a], [by_file()], seen) == as_seen(seen)
 }
 
 test "a seen group of one is raised with no group, at its event's present time" {
-  ways = one_file(min_size: 1)
-  seen = fold([calm("a", 0)], ways)
+  ways = [by_file(min_size: 1)]
+  seen = fold([on_file("a", "x", 0)], ways)
   expect seen[0].group is not none
-  entries = fold([urgent("a", 9), calm("b", 5)], ways, seen)
-  expect entries
-    == [unseen_alone(urgent("a", 9)), Entry { ..unseen_alone(calm("b", 5)), group: seen[0].group }]
+
+  (a, b) = (urgent(on_file("a", "x", 9)), on_file("b", "x", 5))
+  expect fold([a, b], ways, seen)
+    == [unseen_alone(a), Entry { ..unseen_alone(b), group: seen[0].group }]
 }
 
 test "a seen single entry isn't raised if its event has only moved, or is gone" {
-  seen = fold([calm("a", 0)], one_file())
-  expect fold([calm("a", 9)], one_file(), seen) == as_seen(seen)
-  expect fold([urgent("b", -1)], one_file(), seen)
-    == as_seen(seen) + [unseen_alone(urgent("b", -1))]
+  seen = fold([on_file("a", "x", 0)], [by_file()])
+  expect fold([on_file("a", "x", 9)], [by_file()], seen) == as_seen(seen)
+  expect fold([urgent(on_file("b", "x", -1))], [by_file()], seen)
+    == as_seen(seen) + [unseen_alone(urgent(on_file("b", "x", -1)))]
 }
 
 test "an entry that was seen urgent stays as it was saved, however its event changes" {
-  seen = fold([urgent("a", 0)], one_file())
-  event = each(urgent("a", 9), calm("a", 9), Event { ..urgent("a", 0), traits: Map() })
-  expect fold([event], one_file(), seen) == as_seen(seen)
+  (alarm, moved) = (urgent(on_file("a", "x", 0)), on_file("a", "x", 9))
+  seen = fold([alarm], [by_file()])
+  event = each(urgent(moved), moved, Event { ..alarm, traits: Map() })
+  expect fold([event], [by_file()], seen) == as_seen(seen)
 }
 
 test "a seen single entry is raised beside a seen group, unless that has an urgent member too" {
-  seen = fold([calm("a", 0), calm("b", 1), calm("c", 200)], one_file())
+  events = on_files("xx") + [on_file("c", "x", 200)]
+  seen = fold(events, [by_file()])
   expect outline(seen) == "c | b a"
-  expect fold([calm("a", 0), calm("b", 1), urgent("c", 200)], one_file(), seen)
-    == [unseen_alone(urgent("c", 200))] + as_seen(seen[1..])
-  expect fold(
-    [urgent("a", 0), calm("b", 1), urgent("c", 200)],
-    one_file(),
-    seen,
-  ) fails :urgent_in_seen_group("a")
+  expect fold(with_urgent(events, ["c"]), [by_file()], seen)
+    == [unseen_alone(urgent(events[2]))] + as_seen(seen[1..])
+  expect fold(with_urgent(events, ["a", "c"]), [by_file()], seen) fails :urgent_in_seen_group("a")
 }
 
 test "an entry that would be raised is still refused if it repeats, overlaps or is damaged" {
-  var seen = fold([calm("a", 0)], one_file())
-  events = [urgent("a", 0)]
-  expect fold(events, one_file(), seen + seen) fails :repeated_seen_member("a")
-  expect fold(events, one_file(), seen + fold(events, one_file())) fails :repeated_seen_member("a")
+  var seen = fold([on_file("a", "x", 0)], [by_file()])
+  events = [urgent(on_file("a", "x", 0))]
+  expect fold(events, [by_file()], seen + seen) fails :repeated_seen_member("a")
+  expect fold(events, [by_file()], seen + fold(events, [by_file()])) fails :repeated_seen_member(
+    "a"
+  )
   seen[0].earliest = minute(1)
-  expect fold(events, one_file(), seen) fails :damaged_seen_entry("a")
+  expect fold(events, [by_file()], seen) fails :damaged_seen_entry("a")
 }
 
 test "a seen group whose members were changed in storage is refused" {
-  events = [calm("a", 0), calm("b", 1)]
-  saved = json.encode(fold(events, one_file()))
+  events = on_files("xx")
+  saved = json.encode(fold(events, [by_file()]))
   seen = json.decode<List<Entry>>(saved.replace(`"members":["b","a"]`, `"members":["p","q"]`))
   expect seen[0].members == ["p", "q"]
-  expect fold(events, one_file(), seen) fails :damaged_seen_entry("p")
+  expect fold(events, [by_file()], seen) fails :damaged_seen_entry("p")
 }
 
 type Damage = repeated_representative | swapped_times | no_group | urgent_representative
 
 test "a seen group that contradicts itself reads back, but is refused" {
-  var entry = fold([calm("a", 0), calm("b", 1)], one_file())[0]
+  var entry = fold(on_files("xx"), [by_file()])[0]
   match each(Damage.all) {
     :repeated_representative => {
-      entry = Entry { ..entry, representatives: [calm("b", 1), calm("b", 1)] }
+      entry = Entry { ..entry, representatives: [on_file("b", "x", 1), on_file("b", "x", 1)] }
     }
     :swapped_times => swap(edit entry.earliest, edit entry.latest)
     :no_group => entry.group = none
@@ -313,30 +288,30 @@ test "a seen group that contradicts itself reads back, but is refused" {
 
   seen = read_back([entry])
   expect seen == [entry]
-  expect fold([], one_file(), seen) fails :damaged_seen_entry("b")
+  expect fold([], [by_file()], seen) fails :damaged_seen_entry("b")
 }
 
 test "a seen single entry that shows another event is refused" {
-  var seen = fold([calm("a", 0)], one_file(min_size: each(1, 2)))
+  var seen = fold([on_file("a", "x", 0)], [by_file(min_size: each(1, 2))])
   seen[0].representatives[0].id = "b"
-  expect fold([], one_file(), seen) fails :damaged_seen_entry("a")
+  expect fold([], [by_file()], seen) fails :damaged_seen_entry("a")
 }
 
 test "a seen entry that's represented by another entry's member is refused" {
-  var seen = fold([calm("a", 0), calm("b", 1), calm("c", 200)], one_file())
+  var seen = fold([on_file("a", "x", 0), on_file("b", "x", 1), on_file("c", "x", 200)], [by_file()])
   seen[1].representatives[0].id = "c"
-  expect fold([], one_file(), seen) fails :damaged_seen_entry("b")
+  expect fold([], [by_file()], seen) fails :damaged_seen_entry("b")
 }
 
 test "of several urgent events in seen groups, the first in the list is named" {
-  seen = fold(on_files("xxyy"), [by_file(1h, 2)])
+  seen = fold(on_files("xxyy"), [by_file()])
   events = with_urgent(on_files("xxyy"), ["a", "d"])
-  expect fold([events[0], events[3]], [by_file(1h, 2)], seen) fails :urgent_in_seen_group("a")
-  expect fold([events[3], events[0]], [by_file(1h, 2)], seen) fails :urgent_in_seen_group("d")
+  expect fold([events[0], events[3]], [by_file()], seen) fails :urgent_in_seen_group("a")
+  expect fold([events[3], events[0]], [by_file()], seen) fails :urgent_in_seen_group("d")
 }
 
 test "a repeated event is reported first, then damage, a repeated member and an urgent one" {
-  ways = [by_file(1h, 2)]
+  ways = [by_file()]
   [group] = fold(on_files("xx"), ways) else panic("expected one entry")
   p = unseen_alone(on_file("p", "x", 7))
   q = Entry { ..unseen_alone(on_file("q", "x", 8)), earliest: minute(9) }
@@ -360,9 +335,9 @@ test "entries read back from JSON, to the microsecond" {
   var events = contested()
   events[0].at += 1us
   events[2].is_urgent = true
-  seen = fold(events, [by_actor(1h, 2)])
+  seen = fold(events, [by_actor()])
   entries = fold(events, [], seen)
-  expect json.decode<List<Entry>>(json.encode(entries)) == entries
+  expect read_back(entries) == entries
 }
 
 // Callers have saved entries in this form. If a field that may be missing were renamed, it would be
@@ -402,7 +377,7 @@ test "entries that were saved earlier still read back, and are accepted as seen"
   events[2].is_urgent = true
   seen = fold(events[2..], [])
   entries = json.decode<List<Entry>>(saved)
-  expect entries == fold(events, [by_actor(1h, 2)], seen, max_representatives: 1)
+  expect entries == fold(events, [by_actor()], seen, max_representatives: 1)
   expect entries.all(entry => not entry.is_rest)
   expect fold(events, [], seen: entries) == as_seen(entries)
 }
@@ -413,11 +388,11 @@ test "JSON for an entry with no members is refused" {
 }
 
 test "any entries read back from JSON" (entries: List<Entry>) {
-  expect json.decode<List<Entry>>(json.encode(entries)) == entries
+  expect read_back(entries) == entries
 }
 
 test "entries at the first and last times that there are read back from JSON" {
   at = Moment.checked_from_micros(each(-(1 << 59), 1 << 59)) else panic("out of range")
   entries = fold([Event { id: "a", at }], [])
-  expect json.decode<List<Entry>>(json.encode(entries)) == entries
+  expect read_back(entries) == entries
 }

@@ -1,4 +1,4 @@
-import ./samples { edited, by_actor }
+import ./tests/samples { by_actor, edited, urgent }
 
 test "a window counts the events that share its traits, up to the very end of its span" {
   events = [edited("a", 0, "Ann", "x"), edited("b", 4, "Bo", "x"), edited("c", 10, "Ann", "y")]
@@ -18,10 +18,7 @@ test "removing an event shrinks the windows that held it, and no others" {
 }
 
 test "an urgent event, or one without the trait, is in no window" {
-  events = [
-    Event { ..edited("a", 0, "Ann", "x"), is_urgent: true },
-    Event { id: "b", at: Moment.epoch() },
-  ]
+  events = [urgent(edited("a", 0, "Ann", "x")), Event { id: "b", at: Moment.epoch() }]
   expect Windows.new(borrowed(events), by_actor(5m, 1)).largest() is none
 }
 

@@ -4,7 +4,8 @@
 #
 # Callers copy the examples' functions, so the files in test/readme/ try those on other inputs. Each
 # is named for an example's heading, but for every-example.checks, which runs on all of them and on
-# the demo. They don't end in .tests, since they only compile beside an example.
+# the demo. They don't end in .tests, since they only compile beside an example. They can import
+# tests/samples.tests, which is copied beside them.
 set -eu
 
 package=$PWD
@@ -32,6 +33,7 @@ for example in "$work"/*.example; do
 done
 
 sed 's|^import digests|import local/digests|' "$package/demo/main.stet" > "$work/demo.example"
+sed 's|^import digests|import local/digests|' "$package/tests/samples.tests" > src/samples.tests
 
 for tests in "$checks"/*.checks; do
   name=$(basename "$tests" .checks)

@@ -1,27 +1,25 @@
 // Events that are given more than once.
-import digests { Counted, Event, Tally, ValueCount, Way }
+import digests { Event, Way }
 import random
-import ../samples { by_file, details, edited, minute, on_file, outline, the_seven }
-
-fn urgent(event: Event) -> Event { Event { ..event, is_urgent: true } }
+import ./samples { by_file, counting, details, edited, minute, on_file, outline, the_seven, urgent }
 
 test "an event that's given twice counts once, and doesn't stop an alarm" {
   (a, h) = (on_file("a", "x", 0), urgent(on_file("h", "q", 7)))
-  entries = digests.fold([a, a] + List.filled(each(1, 2), h), [by_file(1h, 2)])
+  entries = digests.fold([a, a] + List.filled(each(1, 2), h), [by_file()])
   expect outline(entries) == "h | a" and entries.all(entry => entry.group is none)
 }
 
 test "copies of a seen event that has turned urgent raise it once" {
   a = on_file("a", "x", 0)
-  seen = digests.fold([a], [by_file(1h, 2)])
-  entries = digests.fold([urgent(a), urgent(a)], [by_file(1h, 2)], seen)
+  seen = digests.fold([a], [by_file()])
+  entries = digests.fold([urgent(a), urgent(a)], [by_file()], seen)
   expect outline(entries) == "a" and entries[0].representatives == [urgent(a)]
 }
 
 test "copies count once in a group and in the rest, in whatever order they come" (seed: u32) {
   var events = the_seven() + the_seven() + the_seven(), rng = random.new(seed)
   rng.shuffle(edit events)
-  entries = digests.fold(events, [by_file(1h, 2)], max_new_entries: 2)
+  entries = digests.fold(events, [by_file()], max_new_entries: 2)
   expect outline(entries) == "rest g f e d | c b a"
   expect entries.map(details) == ["g f e +1, 3 to 6", "c +2, 0 to 2"]
 }
@@ -33,10 +31,9 @@ fn with_file_first() -> Event {
 
 test "copies whose traits were set in different orders count once in a tally and a minimum" {
   events = [edited("a", 0, "Ann", "x"), with_file_first(), edited("b", 1, "Bo", "x")]
-  way = Way { ..by_file(1h, 2), counted: Counted { name: "actor" } }
+  way = counting("actor", by_file(), min_values: 1)
   entries = digests.fold(events, [way])
-  values = ["Bo", "Ann"].map(value => ValueCount { value, count: 1 })
-  expect outline(entries) == "b a" and entries[0].tally == Tally { name: "actor", values }
+  expect outline(entries) == "b a (Bo 1, Ann 1)" and entries[0].tally?.name == "actor"
   expect outline(digests.fold(events, [Way { ..way, min_size: 3 }])) == "b | a"
 }
 
@@ -52,8 +49,8 @@ test "an event that differs from its id's copies is refused, wherever it is, and
   events.insert(each(0..=2), other)
 
   // It's unseen, seen alone, or seen in a group.
-  seen = digests.fold(the_seven()[..each(0..=2)], [by_file(1h, 2)])
-  expect digests.fold(events, [by_file(1h, 2)], seen) fails :repeated_event("a")
+  seen = digests.fold(the_seven()[..each(0..=2)], [by_file()])
+  expect digests.fold(events, [by_file()], seen) fails :repeated_event("a")
 }
 
 test "the id that's refused is one whose events differ, and not one that has only copies" {

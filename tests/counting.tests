@@ -1,32 +1,14 @@
 // Ways that count a trait, and the tallies of their groups.
-import digests { Counted, Entry, Event, MinSize, Tally, Way }
+import digests { Counted, Entry, Event, Way }
 import json
-import ../samples { by_file, edited, minute, on_file }
-
-fn one_file(min_values: MinSize = 2) -> Way {
-  Way {
-    name: "one file",
-    shared: ["file"],
-    span: 1h,
-    counted: Counted { name: "actor", min_values },
-  }
+import ./samples {
+  as_seen, by_actor, by_file, counting, details, edited, on_file, outline, read_back, unseen_alone,
+  urgent,
 }
 
-fn one_person() -> Way {
-  counted = Counted { name: "file", min_values: 2 }
-  Way { name: "one person", shared: ["actor"], span: 1h, counted }
-}
+fn several_people() -> Way { counting("actor", by_file(), min_values: 2) }
 
-// Writes each entry's members and any tally, as in "c b (Bo 1, Ann 1) | a".
-fn outline(entries: [Entry]) -> Text {
-  entries
-    .map(entry => {
-      members = entry.members.join(" ")
-      tally = entry.tally else return members
-      "{members} ({tally.values.map(listed => "{listed.value} {listed.count}").join(", ")})"
-    })
-    .join(" | ")
-}
+fn several_files() -> Way { counting("file", by_actor(), min_values: 2) }
 
 // Edits of one file, a minute apart, that each have a text of their own.
 fn seven_comments() -> List<Event> {
@@ -39,19 +21,19 @@ fn seven_comments() -> List<Event> {
 }
 
 test "a tally has the commonest value first, and then the one whose newest member is newer" {
-  entries = digests.fold(seven_comments(), [one_file()])
+  entries = digests.fold(seven_comments(), [several_people()])
   expect outline(entries) == "g f e d c b a (Ann 3, Bo 2, Cy 1, Di 1)"
   expect entries[0].tally?.name == "actor"
 }
 
 test "the id settles a tie between values whose newest members came at one time" {
   events = [edited("b", 0, "Ann", "x"), edited("c", 0, "Bo", "x"), edited("a", 0, "Cy", "x")]
-  expect outline(digests.fold(events, [one_file()])) == "c b a (Bo 1, Ann 1, Cy 1)"
+  expect outline(digests.fold(events, [several_people()])) == "c b a (Bo 1, Ann 1, Cy 1)"
 }
 
 test "values are compared exactly" {
   events = [edited("a", 0, "Ann", "x"), edited("b", 1, "ann", "x"), edited("c", 2, "Ann ", "x")]
-  expect outline(digests.fold(events, [one_file()])) == "c b a (Ann  1, ann 1, Ann 1)"
+  expect outline(digests.fold(events, [several_people()])) == "c b a (Ann  1, ann 1, Ann 1)"
 }
 
 test "an event that lacks the counted trait isn't grouped that way, but may be another" {
@@ -59,7 +41,7 @@ test "an event that lacks the counted trait isn't grouped that way, but may be a
     if event.id < "e" { Event { ..event, traits: Map.of_pairs([("file", "x")]) } } else { event }
   })
 
-  way = one_file(min_values: 1)
+  way = counting("actor", by_file(), min_values: 1)
   expect outline(digests.fold(events, [way])) == "g f e (Ann 3) | d | c | b | a"
 
   quick = Way { name: "quick", shared: ["file"], span: 1m }
@@ -67,7 +49,7 @@ test "an event that lacks the counted trait isn't grouped that way, but may be a
 }
 
 test "a counted trait that's also shared has one value in each group" {
-  var way = Way { ..one_file(min_values: 1), shared: ["file", "actor"] }
+  var way = Way { ..counting("actor", by_file(), min_values: 1), shared: ["file", "actor"] }
   expect outline(digests.fold(seven_comments(), [way])) == "g f e (Ann 3) | d | c | b a (Bo 2)"
 
   way.counted = Counted { name: "actor", min_values: 2 }
@@ -75,52 +57,37 @@ test "a counted trait that's also shared has one value in each group" {
 }
 
 test "a seen group of one is raised with no group and no tally" {
-  ways = [Way { ..one_file(min_values: 1), min_size: 1 }]
+  ways = [counting("actor", by_file(min_size: 1), min_values: 1)]
   seen = digests.fold([edited("a", 0, "Ann", "x")], ways)
   expect outline(seen) == "a (Ann 1)" and seen[0].group is not none
 
-  alarm = Event { ..edited("a", 0, "Ann", "x"), is_urgent: true }
+  alarm = urgent(edited("a", 0, "Ann", "x"))
   [raised] = digests.fold([alarm], ways, seen) else panic("expected one entry")
   expect not raised.is_seen and raised.group is none and raised.tally is none
 }
 
 test "a seen single entry that has a tally and no group is kept, or raised without the tally" {
-  ways = [Way { ..by_file(1h, 1), counted: Counted { name: "file" } }]
+  ways = [counting("file", by_file(min_size: 1), min_values: 1)]
   var seen = digests.fold([on_file("a", "x", 0)], ways)
   seen[0].group = none
   expect outline(seen) == "a (x 1)"
-  expect digests.fold([on_file("a", "x", 0)], ways, seen) == [Entry { ..seen[0], is_seen: true }]
+  expect digests.fold([on_file("a", "x", 0)], ways, seen) == as_seen(seen)
 
-  alarm = Event { ..on_file("a", "x", 9), is_urgent: true }
-  expect digests.fold([alarm], ways, seen) == [
-    Entry {
-      members: ["a"],
-      representatives: [alarm],
-      group: none,
-      earliest: minute(9),
-      latest: minute(9),
-    },
-  ]
-}
-
-// Writes an entry's representatives and its counts, as in "g d +5, +2 values".
-fn shown(entry: Entry) -> Text {
-  events = "{entry.representatives.map(event => event.id).join(" ")} +{entry.other_count()}"
-  if entry.other_value_count() is some(count) { "{events}, +{count} values" } else { events }
+  alarm = urgent(on_file("a", "x", 9))
+  expect digests.fold([alarm], ways, seen) == [unseen_alone(alarm)]
 }
 
 test "a group with a tally is represented by the newest member of each value" {
-  expect shown(digests.fold(seven_comments(), [one_file()], max_representatives: 2)[0])
-    == "g d +5, +2 values"
-  expect shown(digests.fold(seven_comments(), [one_file()], max_representatives: 9)[0])
-    == "g d c b +3, +0 values"
+  expect details(digests.fold(seven_comments(), [several_people()], max_representatives: 2)[0])
+    == "g d +5, 0 to 6, +2 values"
+  expect details(digests.fold(seven_comments(), [several_people()], max_representatives: 9)[0])
+    == "g d c b +3, 0 to 6, +0 values"
 }
 
 test "an entry with no counted trait has no tally, and no count of other values" {
-  entries =
-    digests.fold(seven_comments(), [Way { ..one_file(), counted: none }], max_representatives: 2)
-  expect outline(entries) == "g f e d c b a" and shown(entries[0]) == "g f +5"
-  expect shown(digests.fold(seven_comments()[..1], [one_file()])[0]) == "a +0"
+  entries = digests.fold(seven_comments(), [by_file()], max_representatives: 2)
+  expect outline(entries) == "g f e d c b a" and details(entries[0]) == "g f +5, 0 to 6"
+  expect details(digests.fold(seven_comments()[..1], [several_people()])[0]) == "a +0, 0 to 0"
 }
 
 // Callers have saved tallies in this form. It's the seven comments' group, with a limit of 2.
@@ -158,8 +125,9 @@ const saved_group = `
   `
 
 test "a tally is saved with its entry" {
-  [group] = digests.fold(seven_comments(), [one_file()], max_representatives: 2)
-    else panic("expected one entry")
+  ways = [Way { ..several_people(), name: "one file" }]
+  [group] =
+    digests.fold(seven_comments(), ways, max_representatives: 2) else panic("expected one entry")
   expect json.decode<Entry>(json.encode(group)) == group
   expect json.decode<Entry>(saved_group) == group
 }
@@ -167,9 +135,9 @@ test "a tally is saved with its entry" {
 test "a seen tally comes back as saved, even if the ways have changed or it's in another order" {
   var group = json.decode<Entry>(saved_group)
   if each(false, true) and edit group.tally is some(tally) { tally.values.reverse() }
-  ways = [Way { ..one_file(), counted: each(none, Counted { name: "text" }) }]
-  expect digests.fold(seven_comments(), ways, seen: [group]) == [Entry { ..group, is_seen: true }]
-  expect digests.fold([], [], seen: [group]) == [Entry { ..group, is_seen: true }]
+  ways = [Way { ..by_file(), counted: each(none, Counted { name: "text" }) }]
+  expect digests.fold(seven_comments(), ways, seen: [group]) == as_seen([group])
+  expect digests.fold([], [], seen: [group]) == as_seen([group])
 }
 
 type Damage =
@@ -211,16 +179,16 @@ test "a seen entry whose tally contradicts it reads back, but is refused" {
     :value_shown_twice => entry.representatives[1].traits["actor"] = "Ann"
   }
 
-  seen = json.decode<List<Entry>>(json.encode([entry]))
+  seen = read_back([entry])
   expect seen == [entry]
-  expect digests.fold([], [one_file()], seen) fails :damaged_seen_entry("g")
+  expect digests.fold([], [several_people()], seen) fails :damaged_seen_entry("g")
 }
 
 test "a seen group of one whose tally is damaged is refused, and not raised" {
-  ways = [Way { ..one_file(min_values: 1), min_size: 1 }]
+  ways = [counting("actor", by_file(min_size: 1), min_values: 1)]
   var seen = digests.fold([edited("a", 0, "Ann", "x")], ways)
   seen[0].representatives[0].traits["actor"] = "Bo"
-  alarm = Event { ..edited("a", 0, "Ann", "x"), is_urgent: true }
+  alarm = urgent(edited("a", 0, "Ann", "x"))
   expect digests.fold([alarm], ways, seen) fails :damaged_seen_entry("a")
 }
 
@@ -234,59 +202,63 @@ fn edits(actors_and_times: [(Str, Int)]) -> List<Event> {
 
 test "a candidate with too few values doesn't block a smaller group of its way" {
   events = edits([("Ann", 0), ("Ann", 1), ("Ann", 2), ("Ann", 100), ("Bo", 160)])
-  entries = digests.fold(events, [one_file()])
+  entries = digests.fold(events, [several_people()])
   expect outline(entries) == "e d (Bo 1, Ann 1) | c | b | a"
-  expect shown(entries[0]) == "e d +0, +0 values"
+  expect details(entries[0]) == "e d +0, 100 to 160, +0 values"
 }
 
 test "the minimum of values is 1 unless it's given" {
   events = edits([("Ann", 0), ("Ann", 1), ("Ann", 2), ("Ann", 100), ("Bo", 160)])
-  entries = digests.fold(events, [Way { ..one_file(), counted: Counted { name: "actor" } }])
+  entries = digests.fold(events, [Way { ..by_file(), counted: Counted { name: "actor" } }])
   expect outline(entries) == "e d (Bo 1, Ann 1) | c b a (Ann 3)"
-  expect shown(entries[1]) == "c +2, +0 values"
+  expect details(entries[1]) == "c +2, 0 to 2, +0 values"
 }
 
 test "a candidate with too few values doesn't block a smaller group of another way" {
   events = edits([("Ann", 0), ("Ann", 1), ("Ann", 2)]) + [edited("d", 62, "Ann", "y")]
-  expect outline(digests.fold(events, [one_file(), one_person()])) == "d c (y 1, x 1) | b | a"
+  expect outline(digests.fold(events, [several_people(), several_files()]))
+    == "d c (y 1, x 1) | b | a"
 }
 
 test "an event that's already taken doesn't help a group to its minimum of values" {
   events = edits([("Ann", 0), ("Ann", 1), ("Bo", 2)])
     + [edited("d", 3, "Bo", "y"), edited("e", 4, "Bo", "z")]
-  by_person = digests.fold(events, [one_person(), one_file()])
-  expect outline(by_person) == "e d c (z 1, y 1, x 1) | b | a"
-  expect by_person[0].tally?.name == "file"
+  person_first = digests.fold(events, [several_files(), several_people()])
+  expect outline(person_first) == "e d c (z 1, y 1, x 1) | b | a"
+  expect person_first[0].tally?.name == "file"
 
-  by_file = digests.fold(events, [one_file(), one_person()])
-  expect outline(by_file) == "e d (z 1, y 1) | c b a (Ann 2, Bo 1)"
-  expect shown(by_file[1]) == "c b +1, +0 values"
+  file_first = digests.fold(events, [several_people(), several_files()])
+  expect outline(file_first) == "e d (z 1, y 1) | c b a (Ann 2, Bo 1)"
+  expect details(file_first[1]) == "c b +1, 0 to 2, +0 values"
 }
 
 test "an urgent event or a missing value doesn't help either, but an empty value does" {
   var events = edits([("Ann", 0), ("Ann", 1), ("Bo", 2), ("", 3)])
   events[2].is_urgent = true
-  expect outline(digests.fold(events, [one_file()])) == "d b a (Ann 2,  1) | c"
+  expect outline(digests.fold(events, [several_people()])) == "d b a (Ann 2,  1) | c"
 
   _ = events[3].traits.swap_remove("actor")
-  expect outline(digests.fold(events, [one_file()])) == "d | c | b | a"
+  expect outline(digests.fold(events, [several_people()])) == "d | c | b | a"
 }
 
 test "a seen event doesn't help a group to its minimum of values" {
   seen = [json.decode<Entry>(saved_group)]
   newcomers = [edited("h", 7, "Ed", "x"), edited("i", 8, "Ed", "x")]
   events = seven_comments().first_items(each(0, 7)) + newcomers
-  entries = digests.fold(events, [one_file()], seen)
-  expect outline(entries) == "i | h | g f e d c b a (Ann 3, Bo 2, Cy 1, Di 1)"
-  expect entries[2].is_seen and shown(entries[2]) == "g d +5, +2 values"
+  entries = digests.fold(events, [several_people()], seen)
+  expect outline(entries) == "i | h | seen g f e d c b a (Ann 3, Bo 2, Cy 1, Di 1)"
+  expect entries[2].is_seen and details(entries[2]) == "g d +5, 0 to 6, +2 values"
 }
 
 test "the largest group has the most events, and not the most values" {
   events = edits([("Cy", 0), ("Di", 1), ("Bo", 60), ("Ann", 118), ("Ann", 119), ("Ann", 120)])
-  expect outline(digests.fold(events, [one_file()])) == "f e d c (Ann 3, Bo 1) | b a (Di 1, Cy 1)"
+  expect outline(digests.fold(events, [several_people()]))
+    == "f e d c (Ann 3, Bo 1) | b a (Di 1, Cy 1)"
 }
 
 test "a minimum of values that nothing could meet makes no groups" {
-  entries = digests.fold(seven_comments(), [one_file(min_values: each(5, Int.max_value()))])
+  entries = digests.fold(seven_comments(), [
+    counting("actor", by_file(), min_values: each(5, Int.max_value())),
+  ])
   expect outline(entries) == "g | f | e | d | c | b | a"
 }

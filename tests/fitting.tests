@@ -1,9 +1,10 @@
 // The limit on new entries, and the entry that has the rest.
-import digests { Counted, Entry, EntryLimit, Event, Group, Tally, ValueCount, Way }
+import digests { Entry, EntryLimit, Event, Group, Tally, ValueCount }
 import json
-import ../samples { details, on_file, on_files, outline, the_seven, with_urgent }
-
-fn one_file() -> Way { Way { name: "one file", shared: ["file"], span: 1h } }
+import ./samples {
+  as_seen, by_file, counting, details, on_file, on_files, outline, read_back, the_seven,
+  with_urgent,
+}
 
 // Callers have saved the rest in this form. It's that of the seven, with a limit of 3.
 const saved_rest = `
@@ -23,9 +24,9 @@ const saved_rest = `
 test "a seen rest comes back as it was saved, with its mark" {
   rest = json.decode<Entry>(saved_rest)
   expect rest.is_rest and json.decode<Entry>(json.encode(rest)) == rest
-  expect digests.fold([], [], seen: [rest]) == [Entry { ..rest, is_seen: true }]
-  expect digests.fold(the_seven(), [one_file()], seen: [rest])
-    == [Entry { ..rest, is_seen: true }] + digests.fold(the_seven()[..5], [one_file()])
+  expect digests.fold([], [], seen: [rest]) == as_seen([rest])
+  expect digests.fold(the_seven(), [by_file()], seen: [rest])
+    == as_seen([rest]) + digests.fold(the_seven()[..5], [by_file()])
 }
 
 type Damage = group | tally | no_mark | urgent_representative
@@ -33,7 +34,7 @@ type Damage = group | tally | no_mark | urgent_representative
 test "a seen rest that contradicts itself reads back, but is refused" {
   var rest = json.decode<Entry>(saved_rest)
   match each(Damage.all) {
-    :group => rest.group = Group { way: "one file", shared: Map.of_pairs([("file", "y")]) }
+    :group => rest.group = Group { way: "by file", shared: Map.of_pairs([("file", "y")]) }
     // This tally is true of the members, so only the mark is against it.
     :tally => {
       values = ["w", "z"].map(value => ValueCount { value, count: 1 })
@@ -43,13 +44,13 @@ test "a seen rest that contradicts itself reads back, but is refused" {
     :urgent_representative => rest.representatives[1].is_urgent = true
   }
 
-  seen = json.decode<List<Entry>>(json.encode([rest]))
+  seen = read_back([rest])
   expect seen == [rest]
-  expect digests.fold([], [one_file()], seen) fails :damaged_seen_entry("g")
+  expect digests.fold([], [by_file()], seen) fails :damaged_seen_entry("g")
 }
 
 test "a seen group of one that's marked as the rest is refused" {
-  var seen = digests.fold(on_files("x"), [Way { ..one_file(), min_size: 1 }])
+  var seen = digests.fold(on_files("x"), [by_file(min_size: 1)])
   seen[0].is_rest = true
   expect digests.fold([], [], seen) fails :damaged_seen_entry("a")
 }
@@ -57,7 +58,7 @@ test "a seen group of one that's marked as the rest is refused" {
 test "a seen single entry that's marked as the rest is kept, or raised without the mark" {
   var seen = digests.fold(on_files("x"), [])
   seen[0].is_rest = true
-  expect digests.fold(on_files("x"), [], seen) == [Entry { ..seen[0], is_seen: true }]
+  expect digests.fold(on_files("x"), [], seen) == as_seen(seen)
 
   alarms = with_urgent(on_files("x"), ["a"])
   expect digests.fold(alarms, [], seen) == digests.fold(alarms, [])
@@ -69,11 +70,11 @@ test "an event that has become urgent is refused in a seen rest, as in a seen gr
 }
 
 fn fitted(events: [Event], limit: EntryLimit?, seen: [Entry] = []) -> List<Entry> {
-  digests.fold(events, [one_file()], seen, max_new_entries: limit)
+  digests.fold(events, [by_file()], seen, max_new_entries: limit)
 }
 
 test "a limit that the new entries don't pass changes nothing" {
-  whole = digests.fold(the_seven(), [one_file()])
+  whole = digests.fold(the_seven(), [by_file()])
   expect outline(whole) == "g | f | e d | c b a"
   expect fitted(the_seven(), each(none, 4, 5, Int.max_value())) == whole
   expect fitted([], 1).is_empty()
@@ -129,32 +130,32 @@ test "the rest has no tally, and is represented as if no trait were counted" {
     event.traits["actor"] = if event.id == "b" or event.id == "e" { "Bo" } else { "Ann" }
   }
 
-  ways = [Way { ..one_file(), counted: Counted { name: "actor" } }]
+  ways = [counting("actor", by_file(), min_values: 1)]
   entries = digests.fold(events, ways, max_new_entries: 2)
-  expect outline(entries) == "rest f e d | c b a"
+  expect outline(entries) == "rest f e d | c b a (Ann 2, Bo 1)"
   expect details(entries[0]) == "f e d +0, 3 to 5"
   expect entries[0].tally is none and entries[0].other_value_count() is none
 
   values = [ValueCount { value: "Ann", count: 2 }, ValueCount { value: "Bo", count: 1 }]
   expect entries[1].tally == Tally { name: "actor", values }
-  expect details(entries[1]) == "c b +1, 0 to 2"
+  expect details(entries[1]) == "c b +1, 0 to 2, +0 values"
 }
 
 test "a group of one keeps its group and its tally, unless it's gathered" {
-  ways = [Way { ..one_file(), min_size: 1, counted: Counted { name: "file" } }]
+  ways = [counting("file", by_file(min_size: 1), min_values: 1)]
   entries = digests.fold(on_files("xyz"), ways, max_new_entries: 2)
-  expect outline(entries) == "c | rest b a"
+  expect outline(entries) == "c (z 1) | rest b a"
   expect entries[0].group?.shared == Map<Text, Text>.of_pairs([("file", "z")])
   expect entries[0].tally == Tally { name: "file", values: [ValueCount { value: "z", count: 1 }] }
   expect entries[1].group is none and entries[1].tally is none
 }
 
 test "seen entries don't count toward the limit, and aren't gathered" {
-  seen = json.decode<List<Entry>>(json.encode(fitted(the_seven(), 2)))
+  seen = read_back(fitted(the_seven(), 2))
   events = on_files("xxxyyzwzvu")
   entries = fitted(events, 2, seen)
   expect outline(entries) == "j | rest i h | seen rest g f e d | seen c b a"
-  expect entries[2..] == seen.map(entry => Entry { ..entry, is_seen: true })
+  expect entries[2..] == as_seen(seen)
   expect outline(fitted(events, 3, seen)) == "j | i | h | seen rest g f e d | seen c b a"
 }
 

@@ -1,6 +1,7 @@
 // Compares the package with a slow, plain reading of SPEC.md, which calls none of its code.
 import digests { Counted, Entry, Event, Tally, ValueCount, Way }
 import random
+import ./samples { as_seen }
 
 // What's compared of an entry: its way's name, and its members, newest first.
 data Line { way: Text?, members: List<Text> }
@@ -191,8 +192,7 @@ test "as events arrive and are read, seen entries stay, and the rest fold among 
     events = all_events[..count]
     entries = digests.fold(events, ways, seen)
     expect events.all(event => entries.count(entry => entry.members.has(event.id)) == 1)
-    expect entries.filter(entry => entry.is_seen)
-      == seen.map(entry => Entry { ..entry, is_seen: true })
+    expect entries.filter(entry => entry.is_seen) == as_seen(seen)
 
     rest = events.filter(event => not seen.any(entry => entry.members.has(event.id)))
     expect lines_of(entries.filter(entry => not entry.is_seen))
@@ -233,8 +233,7 @@ test "as events change and are read, an entry that hides an alarm counts as neve
     entries = digests.fold(events, ways, seen: usable)
     standing = usable.filter(entry => not is_due_again(entry, events))
     expect entries == digests.fold(events, ways, seen: standing)
-    expect entries.filter(entry => entry.is_seen)
-      == standing.map(entry => Entry { ..entry, is_seen: true })
+    expect entries.filter(entry => entry.is_seen) == as_seen(standing)
 
     rest = events.filter(event => not standing.any(entry => entry.members.has(event.id)))
     expect lines_of(entries.filter(entry => not entry.is_seen))

@@ -1,30 +1,14 @@
 import random
-
-fn minute(n: Int) -> Moment { Moment.epoch() + 1m * n }
-
-fn one_file() -> List<Way> { [Way { name: "one file", shared: ["file"], span: 1h }] }
-
-// Events a minute apart, whose ids are "a", "b" and so on. Each letter of `files` is one's file.
-fn on_files(files: Str, urgent: [Str] = []) -> List<Event> {
-  List.filled_by(files.size, n => {
-    id = "abcdefghi"[n..n + 1]
-    traits = Map<Text, Text>.of_pairs([("file", files[n..n + 1])])
-    Event { id, at: minute(n), traits, is_urgent: urgent.has(id) }
-  })
-}
-
-fn as_seen(entries: [Entry]) -> List<Entry> {
-  entries.map(entry => Entry { ..entry, is_seen: true })
-}
+import ./samples { as_seen, by_file, minute, on_file, on_files, the_seven, with_urgent }
 
 fn digest(events: [Event], seen: [Entry], limit: digests.EntryLimit?) -> List<Entry> {
-  digests.fold(with_alarms(events, seen), one_file(), seen, max_new_entries: limit)
+  digests.fold(with_alarms(events, seen), [by_file()], seen, max_new_entries: limit)
 }
 
 test "an alarm from a seen rest leaves that rest as it was, and the day's news its line" {
-  seen = digests.fold(on_files("xxxyyzw"), one_file(), max_new_entries: 1)
-  events = on_files("xxxyyzwqq", urgent: ["f"])
-  expect digests.fold(events, one_file(), seen, max_new_entries: 3) fails :urgent_in_seen_group("f")
+  seen = digests.fold(the_seven(), [by_file()], max_new_entries: 1)
+  events = with_urgent(on_files("xxxyyzwqq"), ["f"])
+  expect digests.fold(events, [by_file()], seen, max_new_entries: 3) fails :urgent_in_seen_group("f")
 
   entries = digest(events, seen, 3)
   expect entries.map(in_words) == ["i h: new", "7 other edits: seen", "alarm:f: new, urgent"]
@@ -35,8 +19,8 @@ test "an alarm from a seen rest leaves that rest as it was, and the day's news i
 }
 
 test "alarms from a seen rest and a seen group are all new, and nothing else is told again" {
-  seen = digests.fold(on_files("xxxyyzw"), one_file(), max_new_entries: 2)
-  entries = digest(on_files("xxxyyzwq", urgent: ["a", "f", "h"]), seen, 2)
+  seen = digests.fold(the_seven(), [by_file()], max_new_entries: 2)
+  entries = digest(with_urgent(on_files("xxxyyzwq"), ["a", "f", "h"]), seen, 2)
   expect entries.map(in_words) == [
     "h: new, urgent",
     "4 other edits: seen",
@@ -56,8 +40,7 @@ test "as events arrive and turn urgent, only news and unseen alarms are new" (se
   var times_seen_urgent = Set<Moment>()
   for _ in 0..8 {
     for _ in 0..rng.below(6) {
-      traits = Map<Text, Text>.of_pairs([("file", "{rng.below(4)}")])
-      events.push(Event { id: "e{events.size}", at: minute(events.size), traits })
+      events.push(on_file("e{events.size}", "{rng.below(4)}", events.size))
     }
 
     for edit event in events {
@@ -72,7 +55,7 @@ test "as events arrive and turn urgent, only news and unseen alarms are new" (se
     // No seen entry is given up, and only a single one is ever raised.
     for saved in seen {
       expect entries.count(entry => entry.members == saved.members) == 1
-      expect saved.members.size == 1 or entries.has(Entry { ..saved, is_seen: true })
+      expect saved.members.size == 1 or entries.has(as_seen([saved])[0])
     }
 
     news = entries.filter(entry => not entry.is_seen)
