@@ -31,6 +31,16 @@ pub fn on_files(files: Str) -> List<Event> {
 
 pub fn the_seven() -> List<Event> { on_files("xxxyyzw") }
 
+// Ann edited x and y, and Bo edited x, so either way could take "a".
+pub fn contested() -> List<Event> {
+  [edited("a", 1, "Ann", "x"), edited("b", 2, "Ann", "y"), edited("c", 3, "Bo", "x")]
+}
+
+// Edits of one file, whose ids are their minutes.
+pub fn edits_by_ann(minutes: [Int]) -> List<Event> {
+  minutes.map(at => edited("{at}", at, "Ann", "x"))
+}
+
 pub fn urgent(event: Event) -> Event { Event { ..event, is_urgent: true } }
 
 // Marks the events that have these ids as urgent.
