@@ -109,6 +109,29 @@ fn draw_ways(edit rng: random.Rng) -> List<Way> {
   ways
 }
 
+// Takes up to 20 of the events that Stet drew, and numbers their ids so that none is repeated.
+fn with_unique_ids(drawn: [Event]) -> List<Event> {
+  List.filled_by(min(drawn.size, 20), n => Event { ..drawn[n], id: "{drawn[n].id} {n}" })
+}
+
+// Returns the entries that have been seen, once the reader has read some of the new ones.
+fn read_some(edit rng: random.Rng, entries: [Entry], one_in: Int) -> List<Entry> {
+  var seen = List<Entry>()
+  for entry in entries {
+    if entry.is_seen or rng.below(one_in) == 0 { seen.push(entry) }
+  }
+
+  seen
+}
+
+// Only an event that was seen alone turns urgent, since one in a seen group would be refused.
+fn turn_some_urgent(edit rng: random.Rng, edit events: [Event], seen: [Entry]) {
+  for edit event in events {
+    is_seen_alone = seen.any(entry => entry.members == [event.id])
+    if is_seen_alone and rng.below(4) == 0 { event.is_urgent = true }
+  }
+}
+
 test "a few events fold as they do when every subset is tried" (seed: u32) {
   var rng = random.new(seed)
   count = rng.below(8)
@@ -198,10 +221,7 @@ test "as events arrive and are read, seen entries stay, and the rest fold among 
     expect lines_of(entries.filter(entry => not entry.is_seen))
       == plain_digest(rest, ways, every_stretch)
 
-    seen.clear()
-    for entry in entries {
-      if entry.is_seen or rng.below(3) == 0 { seen.push(entry) }
-    }
+    seen = read_some(edit rng, entries, one_in: 3)
   }
 }
 
@@ -239,16 +259,13 @@ test "as events change and are read, an entry that hides an alarm counts as neve
     expect lines_of(entries.filter(entry => not entry.is_seen))
       == plain_digest(rest, ways, every_stretch)
 
-    seen.clear()
-    for entry in entries {
-      if entry.is_seen or rng.below(2) == 0 { seen.push(entry) }
-    }
+    seen = read_some(edit rng, entries, one_in: 2)
   }
 }
 
 // Stet draws these itself, so they have odd texts, and times and spans at the ends of their ranges.
 test "odd events and ways fold as the model says" (drawn: List<Event>, ways: List<Way>) {
-  events = List.filled_by(min(drawn.size, 20), n => Event { ..drawn[n], id: "{drawn[n].id} {n}" })
+  events = with_unique_ids(drawn)
   expect lines_of(digests.fold(events, ways)) == plain_digest(events, ways, every_stretch)
 }
 
@@ -316,11 +333,7 @@ test "as events arrive, turn urgent and are read, a limit gathers what the model
   }
 
   for count in 0..=all_events.size by 8 {
-    for edit event in all_events {
-      is_seen_alone = seen.any(entry => entry.members == [event.id])
-      if is_seen_alone and rng.below(4) == 0 { event.is_urgent = true }
-    }
-
+    turn_some_urgent(edit rng, edit all_events, seen)
     events = all_events[..count]
     shown = 1 + rng.below(4)
     limit = 1 + rng.below(8)
@@ -329,10 +342,7 @@ test "as events arrive, turn urgent and are read, a limit gathers what the model
     expect events.all(event => entries.count(entry => entry.members.has(event.id)) == 1)
     expect entries.all(entry => entry.members.size == 1 or not is_alarm(entry, events))
 
-    seen.clear()
-    for entry in entries {
-      if entry.is_seen or rng.below(2) == 0 { seen.push(entry) }
-    }
+    seen = read_some(edit rng, entries, one_in: 2)
   }
 }
 
@@ -341,7 +351,7 @@ test "odd events and ways fit a limit as the model says" (
   ways: List<Way>,
   drawn_limit: u8,
 ) {
-  events = List.filled_by(min(drawn.size, 20), n => Event { ..drawn[n], id: "{drawn[n].id} {n}" })
+  events = with_unique_ids(drawn)
   limit = 1 + Int(drawn_limit) % (events.size + 1)
   expect digests.fold(events, ways, max_new_entries: limit)
     == plain_fit(digests.fold(events, ways), events, limit, 3)
@@ -374,11 +384,7 @@ test "as events arrive, turn urgent and are read, copies of them change nothing"
   var all_events = draw_events(edit rng, 24)
   ways = draw_ways(edit rng)
   for count in 0..=all_events.size by 6 {
-    for edit event in all_events {
-      is_seen_alone = seen.any(entry => entry.members == [event.id])
-      if is_seen_alone and rng.below(4) == 0 { event.is_urgent = true }
-    }
-
+    turn_some_urgent(edit rng, edit all_events, seen)
     events = all_events[..count]
     limit: Int? = if rng.below(2) == 0 { none } else { 1 + rng.below(8) }
     entries = digests.fold(events, ways, seen, max_new_entries: limit)
@@ -414,7 +420,7 @@ test "odd events count once, however often they're given" (
   ways: List<Way>,
   seed: u32,
 ) {
-  events = List.filled_by(min(drawn.size, 20), n => Event { ..drawn[n], id: "{drawn[n].id} {n}" })
+  events = with_unique_ids(drawn)
   var rng = random.new(seed)
   expect digests.fold(with_copies(edit rng, events), ways) == digests.fold(events, ways)
 }
