@@ -364,13 +364,7 @@ fn whole_digest(
     times_listed(seen, event.id) > 0 or any other in timeline { identical(other, event) }
   }
 
-  prove every entry in made {
-    is_eligible(entry, events, ways)
-      and is_represented(entry, events, max_representatives)
-      and shows_newest(entry, events, max_representatives)
-      and is_dated(entry, events)
-      and is_tallied(entry, events)
-  } by {
+  prove every entry in made { is_well_made(entry, events, ways, max_representatives) } by {
     other_events_change_nothing(entry, timeline, events, ways, max_representatives)
   }
 

@@ -5,16 +5,9 @@ fn new_entries(timeline: [read Event], ways: [Way], limit: RepresentativeLimit) 
   proved require is_timeline(timeline)
   claim every event in timeline { times_listed(result, event.id) == 1 }
   claim every entry in result {
-    every id in entry.members {
-      any event in timeline { event.id == id }
-    }
+    not entry.is_seen and is_well_made(entry, timeline, ways, limit)
   }
 
-  claim every entry in result { not entry.is_seen and is_eligible(entry, timeline, ways) }
-  claim every entry in result { is_represented(entry, timeline, limit) }
-  claim every entry in result { shows_newest(entry, timeline, limit) }
-  claim every entry in result { is_dated(entry, timeline) }
-  claim every entry in result { is_tallied(entry, timeline) }
   claim outdo_all_groups(result, timeline, ways)
 
   bundles = grouping.bundle_all(timeline, ways)
@@ -38,15 +31,7 @@ fn entry_of(
     result.members.count_of(event.id) == bundle.members.count_of(position)
   }
 
-  claim every id in result.members {
-    any event in timeline { event.id == id }
-  }
-
-  claim not result.is_seen and is_eligible(result, timeline, ways)
-  claim is_represented(result, timeline, limit)
-  claim shows_newest(result, timeline, limit)
-  claim is_dated(result, timeline)
-  claim is_tallied(result, timeline)
+  claim not result.is_seen and is_well_made(result, timeline, ways, limit)
   claim stands_for(result, bundle, timeline, ways)
 
   positions = bundle.members.reversed()
@@ -82,6 +67,21 @@ fn group_of(member: Event, way: Way) -> Group {
 }
 
 // The claims above, and those of `fold`, are written in these terms.
+
+// Whether an entry meets every rule for a new one that isn't the rest. `fold` claims these one by
+// one.
+spec fn is_well_made(entry: Entry, events: [Event], ways: [Way], limit: Int) -> Bool {
+  is_eligible(entry, events, ways) and is_true_to_members(entry, events, limit)
+}
+
+// Whether an entry's members are among the events, and all that it says of them is true.
+spec fn is_true_to_members(entry: Entry, events: [Event], limit: Int) -> Bool {
+  has_known_members(entry, events)
+    and is_represented(entry, events, limit)
+    and shows_newest(entry, events, limit)
+    and is_dated(entry, events)
+    and is_tallied(entry, events)
+}
 
 // Whether an entry is one event, or a group that some way allows.
 pub spec fn is_eligible(entry: Entry, events: [Event], ways: [Way]) -> Bool {

@@ -33,13 +33,7 @@ spec fn is_true_entry(
     return any given in seen { entry == Entry { ..given, is_seen: true } }
   }
 
-  (is_eligible(entry, events, ways)
-      or (entry.is_rest and entry.group is none and entry.tally is none))
-    and has_known_members(entry, events)
-    and is_represented(entry, events, limit)
-    and shows_newest(entry, events, limit)
-    and is_tallied(entry, events)
-    and is_dated(entry, events)
+  is_well_made(entry, events, ways, limit) or is_rest_of(entry, events, limit)
 }
 
 proof fn shown_once(entries: [Entry]) {

@@ -53,20 +53,8 @@ proof fn other_events_change_nothing(
   limit: Int,
 ) {
   require events.all_distinct(event => event.id), is_part_of(timeline, events)
-  require every id in entry.members {
-    any event in timeline { event.id == id }
-  }
-
-  require is_eligible(entry, timeline, ways),
-    is_represented(entry, timeline, limit),
-    shows_newest(entry, timeline, limit),
-    is_dated(entry, timeline),
-    is_tallied(entry, timeline)
-  claim is_eligible(entry, events, ways),
-    is_represented(entry, events, limit),
-    shows_newest(entry, events, limit),
-    is_dated(entry, events),
-    is_tallied(entry, events)
+  require is_well_made(entry, timeline, ways, limit)
+  claim is_well_made(entry, events, ways, limit)
 
   if entry.tally is some(tally) {
     prove entry.members.map(id => value_of(id, tally.name, events))
@@ -75,14 +63,7 @@ proof fn other_events_change_nothing(
 }
 
 proof fn new_entries_are_intact(made: [Entry], events: [Event], ways: [Way], limit: Int) {
-  require every entry in made {
-    is_eligible(entry, events, ways)
-      and is_represented(entry, events, limit)
-      and shows_newest(entry, events, limit)
-      and is_dated(entry, events)
-      and is_tallied(entry, events)
-  }
-
+  require every entry in made { is_well_made(entry, events, ways, limit) }
   require events.all_distinct(event => event.id)
   claim are_intact(made)
 

@@ -5,10 +5,7 @@ spec fn is_rest_of(entry: Entry, events: [Event], limit: Int) -> Bool {
   is_new_rest(entry)
     and entry.group is none
     and entry.tally is none
-    and has_known_members(entry, events)
-    and is_represented(entry, events, limit)
-    and shows_newest(entry, events, limit)
-    and is_dated(entry, events)
+    and is_true_to_members(entry, events, limit)
 }
 
 spec fn is_calm_rest(entry: Entry, events: [Event], limit: Int) -> Bool {

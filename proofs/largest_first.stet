@@ -106,10 +106,7 @@ proof fn prevails_among_all(
   ways: [Way],
 ) {
   require events.all_distinct(event => event.id), is_part_of(timeline, events)
-  require every id in entry.members {
-    any event in timeline { event.id == id }
-  }
-
+  require has_known_members(entry, timeline)
   require prevails(entry, rival, preference, timeline, ways)
   claim prevails(entry, rival, preference, events, ways)
 }
@@ -143,12 +140,7 @@ proof fn unseen_groups_are_outdone(
     times_listed(seen, event.id) > 0 or any other in timeline { identical(other, event) }
   }
 
-  require every entry in made {
-    every id in entry.members {
-      any event in timeline { event.id == id }
-    }
-  }
-
+  require every entry in made { has_known_members(entry, timeline) }
   require every entry in made {
     any other in entries { identical(other, entry) }
   }

@@ -34,14 +34,7 @@ proof fn raised_are_like_new(
   limit: Int,
 ) {
   require are_kept_or_raised(kept, seen, events), events.all_distinct(event => event.id), limit >= 1
-  claim every entry in kept {
-    entry.is_seen
-      or (is_eligible(entry, events, ways)
-        and is_represented(entry, events, limit)
-        and shows_newest(entry, events, limit)
-        and is_dated(entry, events)
-        and is_tallied(entry, events))
-  }
+  claim every entry in kept { entry.is_seen or is_well_made(entry, events, ways, limit) }
 }
 
 // An urgent event is alone in some entry, and if that one is seen, it hides no alarm.
@@ -62,9 +55,7 @@ proof fn alarms_are_shown(
         entry == Entry { ..given, is_seen: true } and not hides_alarm(given, events)
       }
     } else {
-      is_eligible(entry, events, ways)
-        and is_represented(entry, events, limit)
-        and is_dated(entry, events)
+      is_well_made(entry, events, ways, limit)
     }
   }
 

@@ -22,11 +22,7 @@ proof fn tally_is_of_members(entry: Entry, tally: Tally, positions: [Size], time
 }
 
 proof fn new_tally_fits(entry: Entry, events: [Event], ways: [Way], limit: Int) {
-  require events.all_distinct(event => event.id),
-    is_eligible(entry, events, ways),
-    is_represented(entry, events, limit),
-    shows_newest(entry, events, limit),
-    is_tallied(entry, events)
+  require events.all_distinct(event => event.id), is_well_made(entry, events, ways, limit)
   claim if entry.tally is some(tally) { fits(tally, entry) }
 
   if entry.tally is some(tally) {
