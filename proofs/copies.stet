@@ -192,21 +192,19 @@ proof fn copies_make_no_rival(
   claim is_greedy(entries, events, ways, seen)
 
   prove every rival: List<Event> {
-    every preference, way in ways {
-      if is_possible_group(rival, way, events) and are_unseen(rival, seen) {
-        not are_all_single(rival, entries)
-          and any entry in entries { prevails(entry, rival, preference, events, ways) }
-      }
-    }
+    every preference in 0..ways.size { is_outdone(rival, preference, entries, events, ways, seen) }
   } by {
     firsts: List<Event> = rival.map(member => first_copy(member, distinct))
-    first_copies_are_possible(firsts, rival, way, distinct, events)
-    prove every entry in entries {
-      if prevails(entry, firsts, preference, distinct, ways) {
-        prevails(entry, rival, preference, events, ways)
+    if is_possible_group(rival, ways[preference], events) {
+      first_copies_are_possible(firsts, rival, ways[preference], distinct, events)
+      prove is_outdone(firsts, preference, entries, distinct, ways, seen)
+      prove every entry in entries {
+        if prevails(entry, firsts, preference, distinct, ways) {
+          prevails(entry, rival, preference, events, ways)
+        }
+      } by {
+        prevails_over_copies(entry, firsts, rival, preference, distinct, events, ways)
       }
-    } by {
-      prevails_over_copies(entry, firsts, rival, preference, distinct, events, ways)
     }
   }
 }

@@ -28,12 +28,25 @@ spec fn outdo_all_groups(entries: [Entry], timeline: [Event], ways: [Way]) -> Bo
 
 spec fn is_greedy(entries: [Entry], events: [Event], ways: [Way], seen: [Entry]) -> Bool {
   every rival: List<Event> {
-    every preference, way in ways {
-      if is_possible_group(rival, way, events) and are_unseen(rival, seen) {
-        not are_all_single(rival, entries)
-          and any entry in entries { prevails(entry, rival, preference, events, ways) }
-      }
-    }
+    every preference in 0..ways.size { is_outdone(rival, preference, entries, events, ways, seen) }
+  }
+}
+
+// Whether a rival, if its way could have made it from unseen events, lost a member to a group
+// that's at least as good. `preference` is the position of that way.
+spec fn is_outdone(
+  rival: [Event],
+  preference: Int,
+  entries: [Entry],
+  events: [Event],
+  ways: [Way],
+  seen: [Entry],
+) -> Bool {
+  if ways.get(preference) is some(way)
+      and is_possible_group(rival, way, events)
+      and are_unseen(rival, seen) {
+    not are_all_single(rival, entries)
+      and any entry in entries { prevails(entry, rival, preference, events, ways) }
   }
 }
 
@@ -146,13 +159,10 @@ proof fn unseen_groups_are_outdone(
   }
 
   require every event in events { times_listed(entries, event.id) == 1 }
-  claim every rival: List<Event> {
-    every preference, way in ways {
-      if is_possible_group(rival, way, events) and are_unseen(rival, seen) {
-        not are_all_single(rival, entries)
-          and any entry in entries { prevails(entry, rival, preference, events, ways) }
-      }
-    }
+  claim is_greedy(entries, events, ways, seen)
+
+  prove every rival: List<Event> {
+    every preference in 0..ways.size { is_outdone(rival, preference, entries, events, ways, seen) }
   } by {
     prove every entry in made {
       if prevails(entry, rival, preference, timeline, ways) {
