@@ -94,12 +94,14 @@ proof fn best_keeps_greedy(
   was_placed: [Bool],
   is_placed: [Bool],
 ) {
+  // No list is longer, but importers can only assume the claim if this is written out.
+  require was_placed.size <= Size.max_items()
   require is_greedy_so_far(bundles, events, ways, was_placed),
     is_best(pick, events, ways, was_placed)
   require taken.way == pick.way,
     taken.members.size == pick.window.size,
     taken.members.first() == pick.window.start
-  require is_placed.size == was_placed.size <= Size.max_items(),
+  require is_placed.size == was_placed.size,
     every position, placed in is_placed {
       placed == (was_placed[position] or taken.members.has(position))
     }

@@ -38,7 +38,9 @@ spec fn are_runs(runs: Map<List<Str>, List<Size>>, events: [Event], way: Way, co
 }
 
 proof fn runs_are_apart(runs: Map<List<Str>, List<Size>>, events: [Event], way: Way) {
-  require events.size <= Size.max_items(), are_runs(runs, events, way, events.size)
+  // No list is longer, but importers can only assume the claim if this is written out.
+  require events.size <= Size.max_items()
+  require are_runs(runs, events, way, events.size)
   claim every values, alike in runs {
     every key, run in runs {
       every position in run { alike.has(position) == (key == values) }
@@ -154,7 +156,9 @@ proof fn all_groups_are_in(
   events: [Event],
   way: Way,
 ) {
-  require events.size <= Size.max_items(), are_runs(runs, events, way, events.size)
+  // No list is longer, but importers can only assume the claim if this is written out.
+  require events.size <= Size.max_items()
+  require are_runs(runs, events, way, events.size)
   require every _, run in runs {
     if run.size >= way.min_size {
       every position in run { lineup.has(position) }
