@@ -35,23 +35,45 @@ fn entry_of(
   claim stands_for(result, bundle, timeline, ways)
 
   positions = bundle.members.reversed()
-  newest = timeline[positions[0]]
   counted: Str? = if bundle.way is some(way) { ways[way].counted?.name } else { none }
-  entry = Entry {
-    members: positions.map(position => timeline[position].id),
-    representatives: choose(timeline, positions, counted, limit),
-    group: bundle.way.map(way => group_of(newest, ways[way])),
-    earliest: timeline[bundle.members[0]].at,
-    latest: newest.at,
-    tally: counted.map(name => tally_of(timeline, positions, name)),
-  }
+  var entry = assemble(timeline, positions, counted, limit)
+  entry.group = bundle.way.map(way => group_of(timeline[positions[0]], ways[way]))
 
   proof ids_are_counted(entry.members, bundle.members, timeline)
-  proof if entry.tally is some(tally) {
-    tally_is_of_members(entry, tally, bundle.members, timeline)
+  proof if entry.tally is some(tally) { tally_has_each_value(tally, bundle.members, timeline) }
+  proof if bundle.way is some(way) { group_is_allowed(entry, bundle.members, ways[way], timeline) }
+  entry
+}
+
+// Puts a new entry together from the events at these positions, which come newest first. It has a
+// tally if a trait is counted. It's for the caller to give it a group, or mark it as the rest.
+fn assemble(
+  events: [read Event],
+  positions: [Size],
+  counted: Str?,
+  limit: RepresentativeLimit,
+) -> Entry {
+  proved require is_timeline(events), positions.size > 0
+  proved require are_descending(positions, events.size)
+  proved require if counted is some(name) {
+    every position in positions { events[position].traits.has(name) }
   }
 
-  proof if bundle.way is some(way) { group_is_allowed(entry, bundle.members, ways[way], timeline) }
+  claim is_true_to_members(result, events, limit)
+
+  entry = Entry {
+    members: positions.map(position => events[position].id),
+    representatives: choose(events, positions, counted, limit),
+    group: none,
+    earliest: events[positions[positions.size - 1]].at,
+    latest: events[positions[0]].at,
+    tally: counted.map(name => tally_of(events, positions, name)),
+  }
+
+  proof members_are_dated(entry, positions, events)
+  proof if entry.tally is some(tally) { tally_is_of_members(entry, tally, positions, events) }
+  prove is_represented(entry, events, limit)
+  prove shows_newest(entry, events, limit)
   entry
 }
 
@@ -129,5 +151,12 @@ pub spec fn is_dated(entry: Entry, events: [Event]) -> Bool {
           }
       }
     }
+  }
+}
+
+// Whether these are positions below `end`, from the last down and with none twice.
+spec fn are_descending(positions: [Int], end: Int) -> Bool {
+  every later, position in positions {
+    0 <= position < end and every earlier in 0..later { position < positions[earlier] }
   }
 }

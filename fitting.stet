@@ -98,14 +98,8 @@ fn rest_of(timeline: [read Event], limit: RepresentativeLimit) -> Entry {
 
   positions: List<Size> = List.filled_by(timeline.size, n => timeline.size - 1 - n)
   prove every at in 0..timeline.size { positions[timeline.size - 1 - at] == at }
-  rest = Entry {
-    members: positions.map(position => timeline[position].id),
-    representatives: choose(timeline, positions, none, limit),
-    group: none,
-    earliest: timeline[0].at,
-    latest: timeline[timeline.size - 1].at,
-    is_rest: true,
-  }
+  var rest = assemble(timeline, positions, none, limit)
+  rest.is_rest = true
 
   prove every at, event in timeline { rest.members[timeline.size - 1 - at] == event.id }
   prove rest.members.all_distinct(id => id)

@@ -19,13 +19,7 @@ fn keep_or_raise(seen: [Entry], events: [read Event]) -> List<Entry> {
   seen.map(entry => {
     is_calm_and_alone = entry.members.size == 1 and not entry.representatives[0].is_urgent
     if is_calm_and_alone and alarms.get(entry.members[0]) is some(alarm) {
-      Entry {
-        members: [alarm.id],
-        representatives: [alarm],
-        group: none,
-        earliest: alarm.at,
-        latest: alarm.at,
-      }
+      assemble([alarm], [0], counted: none, limit: 1)
     } else {
       Entry { ..entry, is_seen: true }
     }

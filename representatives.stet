@@ -35,6 +35,9 @@ internal fn choose(
   claim are_newest_unlike(result, counted)
   claim every position in members { is_accounted_for(events[position], result, counted, limit) }
 
+  // One member has no other to be compared with.
+  if members.size == 1 { return [events[members[0]]] }
+
   var chosen = List<Event>(), shown = Set<List<(Str, Str)>>()
   for at, position in members {
     invariant chosen.size <= limit and are_newest_unlike(chosen, counted)

@@ -1,6 +1,14 @@
 // The lemmas that carry what's known of bundles and the timeline over to new entries.
 part of digests
 
+proof fn members_are_dated(entry: Entry, positions: [Size], timeline: [Event]) {
+  require is_timeline(timeline), are_descending(positions, timeline.size), positions.size > 0
+  require entry.members == positions.map(position => timeline[position].id)
+  require entry.latest == timeline[positions[0]].at,
+    entry.earliest == timeline[positions[positions.size - 1]].at
+  claim is_dated(entry, timeline)
+}
+
 // An id is listed as often as its event's position is.
 proof fn ids_are_counted(ids: [Text], positions: [Int], timeline: [Event]) {
   require timeline.all_distinct(event => event.id),

@@ -1,21 +1,29 @@
 // Why a new entry's tally is true of its members, and agrees with its representatives.
 part of digests
 
-// A tally of the events at some positions is true of their ids, and lists all their values.
+// A tally of the events at some positions is true of their ids.
 proof fn tally_is_of_members(entry: Entry, tally: Tally, positions: [Size], timeline: [Event]) {
   require timeline.all_distinct(event => event.id),
     every position in positions { position < timeline.size }
-  require entry.members == positions.reversed().map(position => timeline[position].id)
+  require entry.members == positions.map(position => timeline[position].id)
   require entry.tally is some(made) and identical(made, tally)
 
-  spec values = values_at(positions.reversed(), timeline, tally.name)
+  spec values = values_at(positions, timeline, tally.name)
 
   require is_tally_of(tally.values, values), is_in_tally_order(tally.values, values)
 
   claim is_tallied(entry, timeline)
-  claim tally.values.size >= different(values_at(positions, timeline, tally.name)).size
 
   prove entry.members.map(id => value_of(id, tally.name, timeline)) == values
+}
+
+proof fn tally_has_each_value(tally: Tally, positions: [Size], timeline: [Event]) {
+  spec values = values_at(positions.reversed(), timeline, tally.name)
+
+  require is_tally_of(tally.values, values)
+
+  claim tally.values.size >= different(values_at(positions, timeline, tally.name)).size
+
   prove every value in values_at(positions, timeline, tally.name) { values.has(value) }
   listed_values: [Str] = tally.values.map(listed => listed.value[..])
   pigeonhole(different(values_at(positions, timeline, tally.name)), value => value, listed_values)
