@@ -3,7 +3,7 @@
 import ./digests { Event, Way, may_share }
 import ./windows {
   Rival, Window, Windows, are_ascending, is_free_group, is_group, is_in_time_order, is_varied,
-  lacks_counted, left_in_window, starts_with_window,
+  left_in_window, starts_with_window,
 }
 
 part proofs/grouping
@@ -167,13 +167,10 @@ fn remove_all(edit windows: [Windows], positions: [Size]) {
   }
 }
 
+// Both events are in the way's lineup, so all that's left to compare is their times and values.
 fn is_in_window(event: Event, opener: Event, way: Way) -> Bool {
-  not event.is_urgent
-    and not lacks_counted(event, way)
-    and 0s <= event.at - opener.at <= way.span
-    and way.shared.all(
-      name => event.traits.has(name) and event.traits.get(name) == opener.traits.get(name)
-    )
+  0s <= event.at - opener.at <= way.span
+    and way.shared.all(name => event.traits.get(name) == opener.traits.get(name))
 }
 
 // The claims above are written in these terms.

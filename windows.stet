@@ -256,22 +256,20 @@ fn by_shared_values(events: [read Event], way: Way) -> Map<List<Str>, List<Size>
   for position, event in events {
     invariant are_runs(positions, events, way, position)
 
-    if event.is_urgent or lacks_counted(event, way) { continue }
-    values = shared_values(event, way) else continue
+    values = grouping_values(event, way) else continue
     positions.get_or_insert(values, []).push(position)
   }
 
   positions
 }
 
-internal fn lacks_counted(event: Event, way: Way) -> Bool {
-  way.counted is some(counted) and not event.traits.has(counted.name)
-}
-
-// Returns none if the event lacks one of the way's shared traits.
-fn shared_values(event: Event, way: Way) -> List<Str>? {
-  claim (result is not none) == every name in way.shared { event.traits.has(name) }
+// Returns the event's values of the way's shared traits, or none if the way could never group it.
+fn grouping_values(event: Event, way: Way) -> List<Str>? {
+  claim (result is not none) == can_group(event, way)
   claim if result is some(values) { values == values_of(event, way) }
+
+  if event.is_urgent { return none }
+  if way.counted is some(counted) and not event.traits.has(counted.name) { return none }
 
   var values = List<Str>()
   for name in way.shared { values.push(try event.traits.get(name)) }
@@ -294,6 +292,13 @@ pub spec fn are_ascending(positions: [Int], limit: Int) -> Bool {
   every later, position in positions {
     0 <= position < limit and every earlier in 0..later { positions[earlier] < position }
   }
+}
+
+// Whether a way could have this event in any group at all.
+spec fn can_group(event: Event, way: Way) -> Bool {
+  not event.is_urgent
+    and (if way.counted is some(counted) { event.traits.has(counted.name) })
+    and every name in way.shared { event.traits.has(name) }
 }
 
 // Whether a way allows these events as a group.
@@ -328,11 +333,13 @@ pub spec fn Windows.is_open(self, window: Window) -> Bool {
     and @sizes.score(slot) == window.size
 }
 
-// Whether the events that may share a group with the first all come before the others, in order.
+// Whether the way could group each of the events, and those that may share a group with the first
+// all come before the others, in order.
 pub spec fn starts_with_window(lineup: [Int], events: [Event], way: Way) -> Bool {
   lineup.size > 0
-    and (every position in lineup { 0 <= position < events.size })
-    and may_share(events[lineup[0]], events[lineup[0]], way)
+    and (every position in lineup {
+      0 <= position < events.size and can_group(events[position], way)
+    })
     and every later in 0..lineup.size {
       if may_share(events[lineup[0]], events[lineup[later]], way) {
         every earlier in 0..later {

@@ -3,12 +3,6 @@ part of windows
 
 // Sorting the events into runs.
 
-spec fn can_group(event: Event, way: Way) -> Bool {
-  not event.is_urgent
-    and (if way.counted is some(counted) { event.traits.has(counted.name) })
-    and every name in way.shared { event.traits.has(name) }
-}
-
 spec fn values_of(event: Event, way: Way) -> List<Str> {
   way.shared.map(name => event.traits.get(name) else "")
 }
