@@ -77,19 +77,31 @@ internal fn Scoreboard.leader(self) -> Standing? {
   @nodes[1].leader
 }
 
-// Takes a slot out of the running, and takes a point from each slot in `lower_from..slot`.
-internal fn Scoreboard.retire(edit self, slot: Size, lower_from: Size) {
+// Takes a slot out of the running. No score changes.
+internal fn Scoreboard.retire(edit self, slot: Size) {
+  proved require slot < @slot_count()
+  claim never panics
+  claim @has_retired(slot, old self)
+  claim every other in 0..@slot_count() { @score(other) == (old self).score(other) }
+
+  spec before = @nodes
+  @nodes[@nodes.size / 2 + slot].leader = none
+  proof scores_shift(leaves_of(before), leaves_of(@nodes), slot, 0)
+
+  // Adding nothing still brings the nodes above the slot up to date.
+  add_from(edit @nodes, slot, 0)
+}
+
+// Retires a slot, and takes a point from each slot in `lower_from..slot`. It's quicker than `add`
+// and then `retire`, since it climbs the tree twice and not three times.
+internal fn Scoreboard.retire_and_lower(edit self, slot: Size, lower_from: Size) {
   require lower_from <= slot
   proved require slot < @slot_count(),
     every other in lower_from..slot { @score(other) > -max_score }
   claim never panics
-  claim @slot_count() == (old self).slot_count()
+  claim @has_retired(slot, old self)
   claim every other in 0..@slot_count() {
     @score(other) == (old self).score(other) - Int(lower_from <= other < slot)
-  }
-
-  claim every other in 0..@slot_count() {
-    @rank(other) == if other == slot { none } else { (old self).rank(other) }
   }
 
   add_from(edit @nodes, lower_from, -1)
@@ -178,6 +190,13 @@ pub spec fn Scoreboard.score(self, slot: Int) -> Int { score_in(leaves_of(@nodes
 
 // It's none once the slot has retired.
 pub spec fn Scoreboard.rank(self, slot: Int) -> Int? { rank_in(leaves_of(@nodes), slot) }
+
+// Whether this slot has retired, and every other has the rank that it had before.
+pub spec fn Scoreboard.has_retired(self, slot: Int, before: Scoreboard) -> Bool {
+  @slot_count() == before.slot_count() and every other in 0..@slot_count() {
+    @rank(other) == if other == slot { none } else { before.rank(other) }
+  }
+}
 
 // Whether one score and rank come strictly ahead of another.
 pub spec fn passes(score: Int, rank: Int, other_score: Int, other_rank: Int) -> Bool {

@@ -12,12 +12,25 @@ test "it agrees with a plain list" (rows: List<(Small, Small)>, picks: List<(u8,
   for (a, b) in picks {
     slot = Int(a) % rows.size
     lower_from = Int(b) % (slot + 1)
-    board.retire(slot, lower_from)
+    board.retire_and_lower(slot, lower_from)
     model[slot] = none
     for at in lower_from..slot {
       if edit model[at] is some(standing) { standing.score -= 1 }
     }
 
+    expect board.leader() == plain_leader(model)
+  }
+}
+
+test "retiring a slot changes no other's score" (rows: List<(Small, Small)>, picks: List<u8>) {
+  standings = rows.map(((score, rank)) => Standing { score, rank })
+  var board = Scoreboard.new(standings), model: List<Standing?> = standings.map(row => some(row))
+  if rows.is_empty() { return }
+
+  for pick in picks {
+    slot = Int(pick) % rows.size
+    board.retire(slot)
+    model[slot] = none
     expect board.leader() == plain_leader(model)
   }
 }

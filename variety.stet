@@ -103,7 +103,7 @@ internal fn Variety.next_short(edit self) -> Size? {
 
   scarcest = try @scarcity.leader()
   if -scarcest.score >= @min_values { return none }
-  @scarcity.retire(scarcest.rank, lower_from: scarcest.rank)
+  @scarcity.retire(scarcest.rank)
   @is_reported = proof_only(@is_reported.with_item_at(scarcest.rank, true))
   scarcest.rank
 }

@@ -145,7 +145,7 @@ internal fn Windows.remove(edit self, position: Size) {
 
   spec is_removed = @is_removed.with_item_at(position, true)
   if @slot_of[position] is some(slot) {
-    @sizes.retire(slot, lower_from: @first_reaching[slot])
+    @sizes.retire_and_lower(slot, lower_from: @first_reaching[slot])
     if edit @variety is some(variety) {
       variety.remove(slot)
       close_short(edit @sizes, edit variety)
@@ -177,7 +177,7 @@ fn close_short(edit sizes: Scoreboard, edit variety: Variety) {
   while variety.next_short() is some(slot) {
     decreases variety.is_reported.count_of(false)
 
-    sizes.retire(slot, lower_from: slot)
+    sizes.retire(slot)
   }
 }
 
