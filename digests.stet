@@ -274,16 +274,17 @@ pub fn fold(
   whole = whole_digest(distinct, ways, seen, max_representatives)
   proof copies_change_no_entries(whole, distinct, events, ways, seen, max_representatives)
   proof copies_make_no_rival(whole, distinct, events, ways, seen)
-  limit = max_new_entries else return whole
+  entry_limit = max_new_entries else return whole
   proof whole_can_be_fitted(whole, distinct, ways, seen, max_representatives)
   spec before = whole
-  entries = fit(whole, distinct, limit, max_representatives)
+  entries = fit(whole, distinct, entry_limit, max_representatives)
   proof fitting_keeps_rules(entries, before, distinct, ways, seen, max_representatives)
   proof copies_change_no_entries(entries, distinct, events, ways, seen, max_representatives)
   entries
 }
 
-// A limit gathers the smallest new entries into the rest, and changes nothing else.
+// A limit gathers the smallest new entries into the rest, and changes nothing else. Here and in the
+// next lemma, `limit` is `fold`'s `max_new_entries`.
 pub proof fn a_limit_only_gathers(
   events: [Event],
   ways: [Way],

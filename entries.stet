@@ -1,17 +1,21 @@
 // Makes the new entries, from the bundles that grouping.stet puts the unseen events in.
 part of digests
 
-fn new_entries(timeline: [read Event], ways: [Way], limit: RepresentativeLimit) -> List<Entry> {
+fn new_entries(
+  timeline: [read Event],
+  ways: [Way],
+  max_representatives: RepresentativeLimit,
+) -> List<Entry> {
   proved require is_timeline(timeline)
   claim every event in timeline { times_listed(result, event.id) == 1 }
   claim every entry in result {
-    not entry.is_seen and is_well_made(entry, timeline, ways, limit)
+    not entry.is_seen and is_well_made(entry, timeline, ways, max_representatives)
   }
 
   claim outdo_all_groups(result, timeline, ways)
 
   bundles = grouping.bundle_all(timeline, ways)
-  entries = bundles.map(bundle => entry_of(bundle, timeline, ways, limit))
+  entries = bundles.map(bundle => entry_of(bundle, timeline, ways, max_representatives))
   prove every position, event in timeline { times_listed(entries, event.id) == 1 } by {
     listed_as_bundled(entries, bundles, event.id, position)
   }
@@ -24,19 +28,19 @@ fn entry_of(
   bundle: Bundle,
   timeline: [read Event],
   ways: [Way],
-  limit: RepresentativeLimit,
+  max_representatives: RepresentativeLimit,
 ) -> Entry {
   proved require is_timeline(timeline), grouping.is_allowed(bundle, timeline, ways)
   claim every position, event in timeline {
     result.members.count_of(event.id) == bundle.members.count_of(position)
   }
 
-  claim not result.is_seen and is_well_made(result, timeline, ways, limit)
+  claim not result.is_seen and is_well_made(result, timeline, ways, max_representatives)
   claim stands_for(result, bundle, timeline, ways)
 
   positions = bundle.members.reversed()
   counted: Str? = if bundle.way is some(way) { ways[way].counted?.name } else { none }
-  var entry = assemble(timeline, positions, counted, limit)
+  var entry = assemble(timeline, positions, counted, max_representatives)
   entry.group = bundle.way.map(way => group_of(timeline[positions[0]], ways[way]))
 
   proof ids_are_counted(entry.members, bundle.members, timeline)
@@ -51,7 +55,7 @@ fn assemble(
   events: [read Event],
   positions: [Size],
   counted: Str?,
-  limit: RepresentativeLimit,
+  max_representatives: RepresentativeLimit,
 ) -> Entry {
   proved require is_timeline(events), positions.size > 0
   proved require are_descending(positions, events.size)
@@ -59,11 +63,11 @@ fn assemble(
     every position in positions { events[position].traits.has(name) }
   }
 
-  claim is_true_to_members(result, events, limit)
+  claim is_true_to_members(result, events, max_representatives)
 
   entry = Entry {
     members: positions.map(position => events[position].id),
-    representatives: choose(events, positions, counted, limit),
+    representatives: choose(events, positions, counted, max_representatives),
     group: none,
     earliest: events[positions[positions.size - 1]].at,
     latest: events[positions[0]].at,
@@ -72,8 +76,8 @@ fn assemble(
 
   proof members_are_dated(entry, positions, events)
   proof if entry.tally is some(tally) { tally_is_of_members(entry, tally, positions, events) }
-  prove is_represented(entry, events, limit)
-  prove shows_newest(entry, events, limit)
+  prove is_represented(entry, events, max_representatives)
+  prove shows_newest(entry, events, max_representatives)
   entry
 }
 
@@ -92,15 +96,15 @@ fn group_of(member: Event, way: Way) -> Group {
 
 // Whether an entry meets every rule for a new one that isn't the rest. `fold` claims these one by
 // one.
-spec fn is_well_made(entry: Entry, events: [Event], ways: [Way], limit: Int) -> Bool {
-  is_eligible(entry, events, ways) and is_true_to_members(entry, events, limit)
+spec fn is_well_made(entry: Entry, events: [Event], ways: [Way], max_representatives: Int) -> Bool {
+  is_eligible(entry, events, ways) and is_true_to_members(entry, events, max_representatives)
 }
 
 // Whether an entry's members are among the events, and all that it says of them is true.
-spec fn is_true_to_members(entry: Entry, events: [Event], limit: Int) -> Bool {
+spec fn is_true_to_members(entry: Entry, events: [Event], max_representatives: Int) -> Bool {
   has_known_members(entry, events)
-    and is_represented(entry, events, limit)
-    and shows_newest(entry, events, limit)
+    and is_represented(entry, events, max_representatives)
+    and shows_newest(entry, events, max_representatives)
     and is_dated(entry, events)
     and is_tallied(entry, events)
 }

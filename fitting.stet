@@ -5,12 +5,14 @@ part of digests
 fn fit(
   take whole: List<Entry>,
   events: [read Event],
-  limit: EntryLimit,
+  max_new_entries: EntryLimit,
   max_representatives: RepresentativeLimit,
 ) -> List<Entry> {
   proved require can_be_fitted(whole, events)
-  claim only_gathers(result, whole) and keeps_largest(result, whole) and fills(result, whole, limit)
-  claim new_count(result) <= limit or result.count(is_new_and_calm) <= 1
+  claim only_gathers(result, whole)
+    and keeps_largest(result, whole)
+    and fills(result, whole, max_new_entries)
+  claim new_count(result) <= max_new_entries or result.count(is_new_and_calm) <= 1
   claim every id: Text { times_listed(result, id) == times_listed(whole, id) }
   claim every entry in result {
     if is_new_rest(entry) { is_calm_rest(entry, events, max_representatives) }
@@ -20,7 +22,7 @@ fn fit(
 
   // An urgent event has to stand alone, so each has a line before any calm entry does.
   alarm_count = whole.count(entry => not entry.is_seen and entry.representatives[0].is_urgent)
-  room = max(limit - 1 - alarm_count, 0)
+  room = max(max_new_entries - 1 - alarm_count, 0)
   prove whole.count(can_gather) == whole.count(is_new_and_calm)
   prove alarm_count == new_count(whole) - whole.count(is_new_and_calm)
 
@@ -89,16 +91,16 @@ fn members_of(entries: [Entry], events: [read Event]) -> List<read Event> {
   oldest_first(members)
 }
 
-fn rest_of(timeline: [read Event], limit: RepresentativeLimit) -> Entry {
+fn rest_of(timeline: [read Event], max_representatives: RepresentativeLimit) -> Entry {
   proved require is_timeline(timeline), timeline.size > 0
-  claim is_rest_of(result, timeline, limit)
+  claim is_rest_of(result, timeline, max_representatives)
   claim every id: Text {
     result.members.count_of(id) == Int(timeline.any(event => event.id == id))
   }
 
   positions: List<Size> = List.filled_by(timeline.size, n => timeline.size - 1 - n)
   prove every at in 0..timeline.size { positions[timeline.size - 1 - at] == at }
-  var rest = assemble(timeline, positions, none, limit)
+  var rest = assemble(timeline, positions, none, max_representatives)
   rest.is_rest = true
 
   prove every at, event in timeline { rest.members[timeline.size - 1 - at] == event.id }
@@ -154,6 +156,7 @@ pub spec fn has_first_right(a: Entry, b: Entry) -> Bool {
 
 // Whether a digest that fits is unchanged, and any other fills its lines and has one new rest.
 // There are as many lines as the limit, but at least one for each urgent entry and one more.
+// `limit` is `fold`'s `max_new_entries`.
 pub spec fn fills(fitted: [Entry], whole: [Entry], limit: Int) -> Bool {
   opaque
   lines = max(limit, new_count(whole) - whole.count(is_new_and_calm) + 1)

@@ -19,7 +19,7 @@ fn keep_or_raise(seen: [Entry], events: [read Event]) -> List<Entry> {
   seen.map(entry => {
     is_calm_and_alone = entry.members.size == 1 and not entry.representatives[0].is_urgent
     if is_calm_and_alone and alarms.get(entry.members[0]) is some(alarm) {
-      assemble([alarm], [0], counted: none, limit: 1)
+      assemble([alarm], [0], counted: none, max_representatives: 1)
     } else {
       Entry { ..entry, is_seen: true }
     }

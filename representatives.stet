@@ -13,7 +13,7 @@ internal fn choose(
   events: [read Event],
   members: [Size],
   counted: Str?,
-  limit: RepresentativeLimit,
+  max_representatives: RepresentativeLimit,
 ) -> List<Event> {
   proved require events.all_distinct(event => event.id),
     every position in members { position < events.size }
@@ -25,7 +25,7 @@ internal fn choose(
     every position in members { events[position].traits.has(name) }
   }
 
-  claim result.size <= limit and result.all_distinct(event => event.id)
+  claim result.size <= max_representatives and result.all_distinct(event => event.id)
   claim result.size <= members.size
   claim if members.size > 0 { result.size > 0 and identical(result[0], events[members[0]]) }
   claim every event in result {
@@ -33,14 +33,16 @@ internal fn choose(
   }
 
   claim are_newest_unlike(result, counted)
-  claim every position in members { is_accounted_for(events[position], result, counted, limit) }
+  claim every position in members {
+    is_accounted_for(events[position], result, counted, max_representatives)
+  }
 
   // One member has no other to be compared with.
   if members.size == 1 { return [events[members[0]]] }
 
   var chosen = List<Event>(), shown = Set<List<(Str, Str)>>()
   for at, position in members {
-    invariant chosen.size <= limit and are_newest_unlike(chosen, counted)
+    invariant chosen.size <= max_representatives and are_newest_unlike(chosen, counted)
     invariant every event in chosen {
       (any earlier in 0..at { identical(event, events[members[earlier]]) })
         and any key in shown { lists_compared(key, event, counted) }
@@ -57,7 +59,7 @@ internal fn choose(
       }
     }
 
-    if chosen.size == limit { break }
+    if chosen.size == max_representatives { break }
     traits = compared_traits(events[position], counted)
     prove every event in chosen {
       every key in shown {

@@ -213,8 +213,8 @@ spec fn rank_in(leaves: [Node], slot: Int) -> Int? {
   if 0 <= slot < leaves.size and leaves[slot].leader is some(leader) { leader.rank } else { none }
 }
 
-spec fn scores_within(leaves: [Node], limit: Int) -> Bool {
-  every slot in 0..leaves.size { -limit <= score_in(leaves, slot) <= limit }
+spec fn scores_within(leaves: [Node], bound: Int) -> Bool {
+  every slot in 0..leaves.size { -bound <= score_in(leaves, slot) <= bound }
 }
 
 spec fn is_power_of_two(n: Int) -> Bool {

@@ -287,10 +287,10 @@ pub spec fn is_in_time_order(events: [Event]) -> Bool {
   }
 }
 
-// Whether these are positions below `limit`, in order and with none twice.
-pub spec fn are_ascending(positions: [Int], limit: Int) -> Bool {
+// Whether these are positions below `end`, in order and with none twice.
+pub spec fn are_ascending(positions: [Int], end: Int) -> Bool {
   every later, position in positions {
-    0 <= position < limit and every earlier in 0..later { positions[earlier] < position }
+    0 <= position < end and every earlier in 0..later { positions[earlier] < position }
   }
 }
 

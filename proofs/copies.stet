@@ -64,13 +64,14 @@ proof fn copies_change_no_entry(
   events: [Event],
   ways: [Way],
   seen: [Entry],
-  limit: Int,
+  max_representatives: Int,
 ) {
-  require has_one_of_each(distinct, events), is_true_entry(entry, distinct, ways, seen, limit)
-  claim is_true_entry(entry, events, ways, seen, limit)
+  require has_one_of_each(distinct, events),
+    is_true_entry(entry, distinct, ways, seen, max_representatives)
+  claim is_true_entry(entry, events, ways, seen, max_representatives)
 
   if not entry.is_seen {
-    copies_are_accounted_for(entry, distinct, events, limit)
+    copies_are_accounted_for(entry, distinct, events, max_representatives)
     copies_have_one_tally(entry, distinct, events)
     prove is_dated(entry, events)
     prove every way in ways {
@@ -81,15 +82,21 @@ proof fn copies_change_no_entry(
   }
 }
 
-proof fn copies_are_accounted_for(entry: Entry, distinct: [Event], events: [Event], limit: Int) {
-  require has_one_of_each(distinct, events), shows_newest(entry, distinct, limit)
-  claim shows_newest(entry, events, limit)
+proof fn copies_are_accounted_for(
+  entry: Entry,
+  distinct: [Event],
+  events: [Event],
+  max_representatives: Int,
+) {
+  require has_one_of_each(distinct, events), shows_newest(entry, distinct, max_representatives)
+  claim shows_newest(entry, events, max_representatives)
 
   counted: Str? = entry.tally?.name
   prove every event in events {
     every first in distinct {
-      if first == event and is_accounted_for(first, entry.representatives, counted, limit) {
-        is_accounted_for(event, entry.representatives, counted, limit)
+      if first == event
+          and is_accounted_for(first, entry.representatives, counted, max_representatives) {
+        is_accounted_for(event, entry.representatives, counted, max_representatives)
       }
     }
   }
@@ -117,12 +124,17 @@ proof fn copies_change_no_entries(
   events: [Event],
   ways: [Way],
   seen: [Entry],
-  limit: Int,
+  max_representatives: Int,
 ) {
   require has_one_of_each(distinct, events)
-  require every entry in entries { is_true_entry(entry, distinct, ways, seen, limit) }
-  claim every entry in entries { is_true_entry(entry, events, ways, seen, limit) } by {
-    copies_change_no_entry(entry, distinct, events, ways, seen, limit)
+  require every entry in entries {
+    is_true_entry(entry, distinct, ways, seen, max_representatives)
+  }
+
+  claim every entry in entries {
+    is_true_entry(entry, events, ways, seen, max_representatives)
+  } by {
+    copies_change_no_entry(entry, distinct, events, ways, seen, max_representatives)
   }
 }
 

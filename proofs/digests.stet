@@ -27,13 +27,14 @@ spec fn is_true_entry(
   events: [Event],
   ways: [Way],
   seen: [Entry],
-  limit: Int,
+  max_representatives: Int,
 ) -> Bool {
   if entry.is_seen {
     return any given in seen { entry == Entry { ..given, is_seen: true } }
   }
 
-  is_well_made(entry, events, ways, limit) or is_rest_of(entry, events, limit)
+  is_well_made(entry, events, ways, max_representatives)
+    or is_rest_of(entry, events, max_representatives)
 }
 
 proof fn shown_once(entries: [Entry]) {

@@ -58,11 +58,11 @@ proof fn other_events_change_nothing(
   timeline: [Event],
   events: [Event],
   ways: [Way],
-  limit: Int,
+  max_representatives: Int,
 ) {
   require events.all_distinct(event => event.id), is_part_of(timeline, events)
-  require is_well_made(entry, timeline, ways, limit)
-  claim is_well_made(entry, events, ways, limit)
+  require is_well_made(entry, timeline, ways, max_representatives)
+  claim is_well_made(entry, events, ways, max_representatives)
 
   if entry.tally is some(tally) {
     prove entry.members.map(id => value_of(id, tally.name, events))
@@ -70,14 +70,19 @@ proof fn other_events_change_nothing(
   }
 }
 
-proof fn new_entries_are_intact(made: [Entry], events: [Event], ways: [Way], limit: Int) {
-  require every entry in made { is_well_made(entry, events, ways, limit) }
+proof fn new_entries_are_intact(
+  made: [Entry],
+  events: [Event],
+  ways: [Way],
+  max_representatives: Int,
+) {
+  require every entry in made { is_well_made(entry, events, ways, max_representatives) }
   require events.all_distinct(event => event.id)
   claim are_intact(made)
 
   prove every entry in made {
     if entry.tally is some(tally) { fits(tally, entry) }
   } by {
-    new_tally_fits(entry, events, ways, limit)
+    new_tally_fits(entry, events, ways, max_representatives)
   }
 }

@@ -1,15 +1,17 @@
 // The terms and lemmas that show what gathering entries into the rest leaves as it was.
 part of digests
 
-spec fn is_rest_of(entry: Entry, events: [Event], limit: Int) -> Bool {
+spec fn is_rest_of(entry: Entry, events: [Event], max_representatives: Int) -> Bool {
   is_new_rest(entry)
     and entry.group is none
     and entry.tally is none
-    and is_true_to_members(entry, events, limit)
+    and is_true_to_members(entry, events, max_representatives)
 }
 
-spec fn is_calm_rest(entry: Entry, events: [Event], limit: Int) -> Bool {
-  is_rest_of(entry, events, limit) and has_calm_members(entry, events) and is_intact(entry)
+spec fn is_calm_rest(entry: Entry, events: [Event], max_representatives: Int) -> Bool {
+  is_rest_of(entry, events, max_representatives)
+    and has_calm_members(entry, events)
+    and is_intact(entry)
 }
 
 spec fn is_held(id: Str, entries: [Entry]) -> Bool {
@@ -48,11 +50,14 @@ proof fn whole_can_be_fitted(
   events: [Event],
   ways: [Way],
   seen: [Entry],
-  limit: Int,
+  max_representatives: Int,
 ) {
   require events.all_distinct(event => event.id), can_keep(seen, events)
   require tells_of_all(whole, events, seen), is_newest_first(whole), not whole.any(is_new_rest)
-  require every entry in whole { is_true_entry(entry, events, ways, seen, limit) }
+  require every entry in whole {
+    is_true_entry(entry, events, ways, seen, max_representatives)
+  }
+
   claim can_be_fitted(whole, events)
 }
 
@@ -83,17 +88,17 @@ proof fn rest_has_gathered(
   gathered: [Entry],
   timeline: [Event],
   events: [Event],
-  limit: Int,
+  max_representatives: Int,
 ) {
   require events.all_distinct(event => event.id), are_members_of(timeline, gathered, events)
   require every entry in gathered { has_calm_members(entry, events) }
-  require is_rest_of(rest, timeline, limit)
+  require is_rest_of(rest, timeline, max_representatives)
   require every id: Text {
     rest.members.count_of(id) == Int(timeline.any(event => event.id == id))
   }
 
   claim every id: Text { rest.members.count_of(id) == Int(is_held(id, gathered)) }
-  claim is_calm_rest(rest, events, limit)
+  claim is_calm_rest(rest, events, max_representatives)
 }
 
 proof fn rest_replaces_gathered(
@@ -145,18 +150,23 @@ proof fn fitting_keeps_rules(
   events: [Event],
   ways: [Way],
   seen: [Entry],
-  limit: Int,
+  max_representatives: Int,
 ) {
   require events.all_distinct(event => event.id), can_keep(seen, events)
   require tells_of_all(whole, events, seen), only_gathers(fitted, whole)
-  require every entry in whole { is_true_entry(entry, events, ways, seen, limit) }
+  require every entry in whole {
+    is_true_entry(entry, events, ways, seen, max_representatives)
+  }
+
   require every id: Text { times_listed(fitted, id) == times_listed(whole, id) }
   require every entry in fitted {
-    if is_new_rest(entry) { is_calm_rest(entry, events, limit) }
+    if is_new_rest(entry) { is_calm_rest(entry, events, max_representatives) }
   }
 
   claim tells_of_all(fitted, events, seen)
-  claim every entry in fitted { is_true_entry(entry, events, ways, seen, limit) }
+  claim every entry in fitted {
+    is_true_entry(entry, events, ways, seen, max_representatives)
+  }
 
   claim every rival: List<Event> {
     if are_all_single(rival, fitted) { are_all_single(rival, whole) }

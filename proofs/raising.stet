@@ -31,10 +31,14 @@ proof fn raised_are_like_new(
   seen: [Entry],
   events: [Event],
   ways: [Way],
-  limit: Int,
+  max_representatives: Int,
 ) {
-  require are_kept_or_raised(kept, seen, events), events.all_distinct(event => event.id), limit >= 1
-  claim every entry in kept { entry.is_seen or is_well_made(entry, events, ways, limit) }
+  require are_kept_or_raised(kept, seen, events),
+    events.all_distinct(event => event.id),
+    max_representatives >= 1
+  claim every entry in kept {
+    entry.is_seen or is_well_made(entry, events, ways, max_representatives)
+  }
 }
 
 // An urgent event is alone in some entry, and if that one is seen, it hides no alarm.
@@ -43,7 +47,7 @@ proof fn alarms_are_shown(
   seen: [Entry],
   events: [Event],
   ways: [Way],
-  limit: Int,
+  max_representatives: Int,
 ) {
   require events.all_distinct(event => event.id),
     are_intact(seen),
@@ -55,7 +59,7 @@ proof fn alarms_are_shown(
         entry == Entry { ..given, is_seen: true } and not hides_alarm(given, events)
       }
     } else {
-      is_well_made(entry, events, ways, limit)
+      is_well_made(entry, events, ways, max_representatives)
     }
   }
 

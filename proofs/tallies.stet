@@ -29,8 +29,9 @@ proof fn tally_has_each_value(tally: Tally, positions: [Size], timeline: [Event]
   pigeonhole(different(values_at(positions, timeline, tally.name)), value => value, listed_values)
 }
 
-proof fn new_tally_fits(entry: Entry, events: [Event], ways: [Way], limit: Int) {
-  require events.all_distinct(event => event.id), is_well_made(entry, events, ways, limit)
+proof fn new_tally_fits(entry: Entry, events: [Event], ways: [Way], max_representatives: Int) {
+  require events.all_distinct(event => event.id),
+    is_well_made(entry, events, ways, max_representatives)
   claim if entry.tally is some(tally) { fits(tally, entry) }
 
   if entry.tally is some(tally) {

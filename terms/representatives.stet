@@ -1,5 +1,8 @@
 // The terms that say which members an entry shows. The code that chooses them is in
 // representatives.stet.
+//
+// `limit` is `fold`'s `max_representatives` here. It keeps that name, since callers' proofs may
+// pass it by label.
 part of digests
 
 pub spec fn is_represented(entry: Entry, events: [Event], limit: Int) -> Bool {

@@ -172,8 +172,8 @@ test "an entry's details are those of its members" (seed: u32) {
   var rng = random.new(seed)
   events = draw_events(edit rng, 30)
   ways = draw_ways(edit rng)
-  limit = 1 + rng.below(4)
-  for entry in digests.fold(events, ways, max_representatives: limit) {
+  max_representatives = 1 + rng.below(4)
+  for entry in digests.fold(events, ways, max_representatives: max_representatives) {
     members = entry.members.flat_map(id => events.filter(event => event.id == id))
     expect entry.earliest == members.map(member => member.at).min()
     expect entry.latest == members.map(member => member.at).max()
@@ -192,9 +192,9 @@ test "an entry's details are those of its members" (seed: u32) {
       if not is_repeat { unlike.push(member) }
     }
 
-    expect entry.representatives == unlike.first_items(limit)
+    expect entry.representatives == unlike.first_items(max_representatives)
     expect entry.other_count() == members.count(member => not entry.representatives.has(member))
-    expect entry.other_value_count() == counted.map(_ => max(unlike.size - limit, 0))
+    expect entry.other_value_count() == counted.map(_ => max(unlike.size - max_representatives, 0))
 
     group = entry.group else continue
     way = ways.first_where(way => way.name == group.way) else panic("no such way")
@@ -274,18 +274,20 @@ fn is_alarm(entry: Entry, events: [Event]) -> Bool {
 }
 
 // Returns the entries that a limit gathers, given the digest without it.
-fn plain_gathered(whole: [Entry], events: [Event], limit: Int) -> List<Entry> {
+fn plain_gathered(whole: [Entry], events: [Event], max_new_entries: Int) -> List<Entry> {
   var left = whole.filter(entry => not entry.is_seen)
-  if left.size <= limit { return [] }
+  if left.size <= max_new_entries { return [] }
 
   // The sort is stable, so of two with as many members, the one that comes first is kept.
   left.sort_by(entry => -entry.members.size)
-  if not left[limit - 1..].any(entry => is_alarm(entry, events)) { return left[limit - 1..] }
+  if not left[max_new_entries - 1..].any(entry => is_alarm(entry, events)) {
+    return left[max_new_entries - 1..]
+  }
 
   // That would swallow an urgent event, so urgent entries take their lines first.
   var lines = left.count(entry => is_alarm(entry, events))
   left.retain(entry => not is_alarm(entry, events))
-  while lines < limit - 1 {
+  while lines < max_new_entries - 1 {
     _ = left.remove(0)
     lines += 1
   }
@@ -293,8 +295,13 @@ fn plain_gathered(whole: [Entry], events: [Event], limit: Int) -> List<Entry> {
   if left.size == 1 { [] } else { left }
 }
 
-fn plain_fit(whole: [Entry], events: [Event], limit: Int, max_representatives: Int) -> List<Entry> {
-  gathered = plain_gathered(whole, events, limit)
+fn plain_fit(
+  whole: [Entry],
+  events: [Event],
+  max_new_entries: Int,
+  max_representatives: Int,
+) -> List<Entry> {
+  gathered = plain_gathered(whole, events, max_new_entries)
   if gathered.is_empty() { return whole }
 
   members = events
@@ -335,10 +342,15 @@ test "as events arrive, turn urgent and are read, a limit gathers what the model
   for count in 0..=all_events.size by 8 {
     turn_some_urgent(edit rng, edit all_events, seen)
     events = all_events[..count]
-    shown = 1 + rng.below(4)
-    limit = 1 + rng.below(8)
-    entries = digests.fold(events, ways, seen, shown, limit)
-    expect entries == plain_fit(digests.fold(events, ways, seen, shown), events, limit, shown)
+    max_representatives = 1 + rng.below(4)
+    max_new_entries = 1 + rng.below(8)
+    entries = digests.fold(events, ways, seen, max_representatives, max_new_entries)
+    expect entries == plain_fit(
+      digests.fold(events, ways, seen, max_representatives),
+      events,
+      max_new_entries,
+      max_representatives,
+    )
     expect events.all(event => entries.count(entry => entry.members.has(event.id)) == 1)
     expect entries.all(entry => entry.members.size == 1 or not is_alarm(entry, events))
 
@@ -352,9 +364,9 @@ test "odd events and ways fit a limit as the model says" (
   drawn_limit: u8,
 ) {
   events = with_unique_ids(drawn)
-  limit = 1 + Int(drawn_limit) % (events.size + 1)
-  expect digests.fold(events, ways, max_new_entries: limit)
-    == plain_fit(digests.fold(events, ways), events, limit, 3)
+  max_new_entries = 1 + Int(drawn_limit) % (events.size + 1)
+  expect digests.fold(events, ways, max_new_entries: max_new_entries)
+    == plain_fit(digests.fold(events, ways), events, max_new_entries, 3)
 }
 
 fn is_exact_copy(a: Event, b: Event) -> Bool {
@@ -386,9 +398,9 @@ test "as events arrive, turn urgent and are read, copies of them change nothing"
   for count in 0..=all_events.size by 6 {
     turn_some_urgent(edit rng, edit all_events, seen)
     events = all_events[..count]
-    limit: Int? = if rng.below(2) == 0 { none } else { 1 + rng.below(8) }
-    entries = digests.fold(events, ways, seen, max_new_entries: limit)
-    expect digests.fold(with_copies(edit rng, events), ways, seen, max_new_entries: limit)
+    max_new_entries: Int? = if rng.below(2) == 0 { none } else { 1 + rng.below(8) }
+    entries = digests.fold(events, ways, seen, max_new_entries: max_new_entries)
+    expect digests.fold(with_copies(edit rng, events), ways, seen, max_new_entries: max_new_entries)
       == entries
     seen = entries.filter(entry => entry.is_seen or entry.members.size % 3 != 0)
   }

@@ -3,9 +3,9 @@ import digests { Event, RepresentativeLimit }
 import ./samples { by_file, edited, minute }
 
 // Folds edits of one file, a minute apart, and writes their entry, as in "Bo Ann +2".
-fn shown_actors(actors: [Str], limit: RepresentativeLimit) -> Text {
+fn shown_actors(actors: [Str], max_representatives: RepresentativeLimit) -> Text {
   events = List.filled_by(actors.size, n => edited("e{n}", n, actors[n], "x"))
-  entry = digests.fold(events, [by_file()], max_representatives: limit)[0]
+  entry = digests.fold(events, [by_file()], max_representatives: max_representatives)[0]
   names = entry.representatives.filter_map(event => event.traits.get("actor"))
   "{names.join(" ")} +{entry.other_count()}"
 }
