@@ -29,31 +29,32 @@ fn fit(
   // The rest takes a line itself, so it has to replace at least two.
   if whole.count(can_gather) - room < 2 { return whole }
 
-  var kept = List<Entry>(), calm = List<Entry>()
+  // Seen and urgent entries are exempt. The others compete for the room.
+  var exempt = List<Entry>(), contenders = List<Entry>()
   for at, entry in take whole {
-    invariant identical(calm, (old whole)[..at].filter(is_new_and_calm))
-    invariant identical(kept, (old whole)[..at].filter(other => not is_new_and_calm(other)))
+    invariant identical(contenders, (old whole)[..at].filter(is_new_and_calm))
+    invariant identical(exempt, (old whole)[..at].filter(other => not is_new_and_calm(other)))
 
-    if can_gather(entry) { calm.push(entry) } else { kept.push(entry) }
+    if can_gather(entry) { contenders.push(entry) } else { exempt.push(entry) }
   }
 
-  calm.sort_with(is_kept_before)
-  spec ranked = calm
-  prove is_ranked(ranked)
-  gathered = calm.split_off(room)
+  contenders.sort_with(is_kept_before)
+  prove is_ranked(contenders)
+  proof sorting_splits(old whole, exempt, contenders, room)
+  gathered = contenders.split_off(room)
+  staying = exempt + contenders
   prove gathered.size == (old whole).count(is_new_and_calm) - room and gathered.size >= 2
-  proof sorting_splits(old whole, kept, ranked, room)
-  prove is_split(old whole, kept + calm, gathered)
-  proof gathered_are_calm(old whole, kept + calm, gathered, events)
+  prove is_split(old whole, staying, gathered)
+  proof gathered_are_calm(old whole, staying, gathered, events)
   timeline = members_of(gathered, events)
   proof some_are_gathered(timeline, gathered, events)
   rest = rest_of(timeline, max_representatives)
   proof rest_has_gathered(rest, gathered, timeline, events, max_representatives)
-  spec staying = kept + calm
+  spec stayed = staying
   spec made = rest
-  entries = newest_first(kept + calm + [rest])
-  proof rest_replaces_gathered(entries, old whole, staying, gathered, made)
-  proof lines_are_counted(entries, old whole, staying, gathered, made)
+  entries = newest_first(staying + [rest])
+  proof rest_replaces_gathered(entries, old whole, stayed, gathered, made)
+  proof lines_are_counted(entries, old whole, stayed, gathered, made)
   entries
 }
 

@@ -122,7 +122,7 @@ internal fn Windows.largest(self) -> Window? {
   Window { start: leader.rank, size: leader.score }
 }
 
-// Returns the window's events, even those that have been removed, and then the rest of the lineup.
+// Returns the window's events, even those that have been removed, and then the later slots' events.
 internal fn Windows.lineup_from(self, window: Window) -> [Size] {
   proved require @is_open(window)
   claim never panics

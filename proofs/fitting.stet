@@ -61,11 +61,11 @@ proof fn whole_can_be_fitted(
   claim can_be_fitted(whole, events)
 }
 
-proof fn sorting_splits(whole: [Entry], kept: [Entry], ranked: [Entry], room: Int) {
-  require identical(kept, whole.filter(entry => not is_new_and_calm(entry)))
+proof fn sorting_splits(whole: [Entry], exempt: [Entry], ranked: [Entry], room: Int) {
+  require identical(exempt, whole.filter(entry => not is_new_and_calm(entry)))
   require is_permutation(ranked, whole.filter(is_new_and_calm)), is_ranked(ranked)
   require 0 <= room <= ranked.size
-  claim is_split(whole, kept + ranked[..room], ranked[room..])
+  claim is_split(whole, exempt + ranked[..room], ranked[room..])
 }
 
 proof fn gathered_are_calm(whole: [Entry], staying: [Entry], gathered: [Entry], events: [Event]) {

@@ -33,9 +33,9 @@ proof fn sizes_differ_by(lost: Str, before: [Str], after: [Str]) {
   require every value in before { value == lost or after.has(value) }
   claim after.size == before.size - Int(before.has(lost) and not after.has(lost))
 
-  rest = if before.has(lost) and not after.has(lost) { after + [lost] } else { after }
-  pigeonhole(before, value => value, rest)
-  pigeonhole(rest, value => value, before)
+  restored = if before.has(lost) and not after.has(lost) { after + [lost] } else { after }
+  pigeonhole(before, value => value, restored)
+  pigeonhole(restored, value => value, before)
 }
 
 proof fn removal_is_counted(

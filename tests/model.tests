@@ -205,7 +205,7 @@ test "an entry's details are those of its members" (seed: u32) {
   }
 }
 
-test "as events arrive and are read, seen entries stay, and the rest fold among themselves" (
+test "as events arrive and are read, seen entries stay, and the others fold among themselves" (
   seed: u32,
 ) {
   var rng = random.new(seed), seen = List<Entry>()
@@ -217,9 +217,9 @@ test "as events arrive and are read, seen entries stay, and the rest fold among 
     expect events.all(event => entries.count(entry => entry.members.has(event.id)) == 1)
     expect entries.filter(entry => entry.is_seen) == as_seen(seen)
 
-    rest = events.filter(event => not seen.any(entry => entry.members.has(event.id)))
+    unseen = events.filter(event => not seen.any(entry => entry.members.has(event.id)))
     expect lines_of(entries.filter(entry => not entry.is_seen))
-      == plain_digest(rest, ways, every_stretch)
+      == plain_digest(unseen, ways, every_stretch)
 
     seen = read_some(edit rng, entries, one_in: 3)
   }
@@ -255,9 +255,9 @@ test "as events change and are read, an entry that hides an alarm counts as neve
     expect entries == digests.fold(events, ways, seen: standing)
     expect entries.filter(entry => entry.is_seen) == as_seen(standing)
 
-    rest = events.filter(event => not standing.any(entry => entry.members.has(event.id)))
+    unseen = events.filter(event => not standing.any(entry => entry.members.has(event.id)))
     expect lines_of(entries.filter(entry => not entry.is_seen))
-      == plain_digest(rest, ways, every_stretch)
+      == plain_digest(unseen, ways, every_stretch)
 
     seen = read_some(edit rng, entries, one_in: 2)
   }
