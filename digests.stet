@@ -342,7 +342,7 @@ fn whole_digest(
   claim succeeds == (are_intact(seen) and can_keep(seen, events))
   claim if fails problem { is_true_of(problem, events, seen) }
   claim if succeeds {
-    tells_of_all(result, events, seen) and is_newest_first(result)
+    is_sound_digest(result, events, seen) and is_newest_first(result)
   }
 
   claim if succeeds {

@@ -53,7 +53,7 @@ proof fn whole_can_be_fitted(
   max_representatives: Int,
 ) {
   require events.all_distinct(event => event.id), can_keep(seen, events)
-  require tells_of_all(whole, events, seen), is_newest_first(whole), not whole.any(is_new_rest)
+  require is_sound_digest(whole, events, seen), is_newest_first(whole), not whole.any(is_new_rest)
   require every entry in whole {
     is_true_entry(entry, events, ways, seen, max_representatives)
   }
@@ -153,7 +153,7 @@ proof fn fitting_keeps_rules(
   max_representatives: Int,
 ) {
   require events.all_distinct(event => event.id), can_keep(seen, events)
-  require tells_of_all(whole, events, seen), only_gathers(fitted, whole)
+  require is_sound_digest(whole, events, seen), only_gathers(fitted, whole)
   require every entry in whole {
     is_true_entry(entry, events, ways, seen, max_representatives)
   }
@@ -163,7 +163,7 @@ proof fn fitting_keeps_rules(
     if is_new_rest(entry) { is_calm_rest(entry, events, max_representatives) }
   }
 
-  claim tells_of_all(fitted, events, seen)
+  claim is_sound_digest(fitted, events, seen)
   claim every entry in fitted {
     is_true_entry(entry, events, ways, seen, max_representatives)
   }

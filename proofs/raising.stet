@@ -63,9 +63,5 @@ proof fn alarms_are_shown(
     }
   }
 
-  claim every event in events {
-    if event.is_urgent and not was_seen_urgent(event.id, seen) {
-      any entry in entries { is_new_and_alone(entry, event) }
-    }
-  }
+  claim shows_every_alarm(entries, events, seen)
 }
