@@ -19,5 +19,5 @@ None.
 - A way whose minimum is 1 makes groups of one from the events that no larger group took.
 - Two ways may have the same name, such as "3 in five minutes" and "10 in a day" for the same traits.
 - A way may count a trait that it also shares. Each of its groups then has one value, so if it asks for more, it makes no groups.
-- Seen entries are checked before any is raised. So one that's damaged, or is given beside the entry that it was raised as, is refused even though its event is urgent.
+- Of several problems, a repeated event is reported first, then a damaged entry, a repeated seen member, and the first urgent event that's in a seen group. All that is checked before any entry is raised. So one that's damaged, or is given beside the entry that it was raised as, is refused even though its event is urgent.
 - A seen entry of one member and no group may have a tally, or else be marked as the rest, though the package never makes either. It isn't refused for that, and if it's raised, it loses the tally or the mark.
