@@ -76,7 +76,6 @@ fn assemble(
 
   proof members_are_dated(entry, positions, events)
   proof if entry.tally is some(tally) { tally_is_of_members(entry, tally, positions, events) }
-  prove is_represented(entry, events, max_representatives)
   prove shows_newest(entry, events, max_representatives)
   entry
 }

@@ -84,9 +84,7 @@ internal fn Scoreboard.retire(edit self, slot: Size) {
   claim @has_retired(slot, old self)
   claim every other in 0..@slot_count() { @score(other) == (old self).score(other) }
 
-  spec before = @nodes
   @nodes[@nodes.size / 2 + slot].leader = none
-  proof scores_shift(leaves_of(before), leaves_of(@nodes), slot, 0)
 
   // Adding nothing still brings the nodes above the slot up to date.
   add_from(edit @nodes, slot, 0)

@@ -209,7 +209,6 @@ proof fn copies_make_no_rival(
     firsts: List<Event> = rival.map(member => first_copy(member, distinct))
     if is_possible_group(rival, ways[preference], events) {
       first_copies_are_possible(firsts, rival, ways[preference], distinct, events)
-      prove is_outdone(firsts, preference, entries, distinct, ways, seen)
       prove every entry in entries {
         if prevails(entry, firsts, preference, distinct, ways) {
           prevails(entry, rival, preference, events, ways)

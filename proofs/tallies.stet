@@ -37,6 +37,8 @@ proof fn new_tally_fits(entry: Entry, events: [Event], ways: [Way], max_represen
   if entry.tally is some(tally) {
     values = entry.members.map(id => value_of(id, tally.name, events))
     prove is_tally_of(tally.values, values)
+
+    // A representative is a copy of a member, so its value is one of those that were tallied.
     prove every shown in entry.representatives {
       shown.traits.get(tally.name) == value_of(shown.id, tally.name, events)
     }
